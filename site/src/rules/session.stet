@@ -1,0 +1,78 @@
+// One player's way through one parade.
+import ./heads { Head }
+import ./parade { Parade, pause_count }
+import ./pauses { Pause }
+
+// Each round is marching, then asking, then revealed.
+pub type Phase = waiting | marching | asking | revealed | finished
+
+pub data Answer { pause: Pause, picked: Int } where pause.level.has_place(picked)
+
+pub fn Answer.is_right(self) -> Bool { @picked == @pause.watched }
+
+pub type Session {
+  pub readonly parade: Parade,
+  pub readonly answers: List<Answer> = [],
+  pub readonly phase: Phase = :waiting,
+  pub readonly round: Int = 0,
+}
+  claim 0 <= @round < pause_count
+  // Each round that's been played has just one answer, which is to that round's pause.
+  claim @answers.size == if @phase is :revealed | :finished { @round + 1 } else { @round }
+  claim every i in 0..@answers.size { @answers[i].pause == @parade.pauses[i] }
+  // No round can be skipped.
+  claim if @phase == :finished { @answers.size == pause_count }
+
+pub fn Session.new(seed: Int) -> Session { Session { parade: Parade(seed) } }
+
+pub fn Session.pause(self) -> Pause { @parade.pauses[@round] }
+pub fn Session.head(self) -> Head { @parade.head_at(@round) }
+pub fn Session.is_last_round(self) -> Bool { @round == pause_count - 1 }
+pub fn Session.score(self) -> Int { @answers.count(answer => answer.is_right()) }
+
+// This round's answer, once it has been given.
+pub fn Session.answer(self) -> Answer? { @answers.get(@round) }
+
+pub fn Session.start(edit self) {
+  if @phase == :waiting { @phase = :marching }
+}
+
+pub fn Session.halt(edit self) {
+  if @phase == :marching { @phase = :asking }
+}
+
+// Returns false if the mayor isn't waiting for a pick, or if nobody stands at that place.
+pub fn Session.pick(edit self, place: Int) -> Bool {
+  claim result == (old @phase == :asking and (old @pause()).level.has_place(place))
+  claim if result {
+    @answers == old @answers + [Answer { pause: old @pause(), picked: place }]
+  }
+
+  claim if not result { identical(self, old self) }
+
+  if @phase != :asking or not @pause().level.has_place(place) { return false }
+  @answers.push(Answer { pause: @pause(), picked: place })
+  @phase = :revealed
+  true
+}
+
+pub fn Session.move_on(edit self) {
+  claim identical(@answers, old @answers)
+
+  if @phase != :revealed { return }
+  if @is_last_round() {
+    @phase = :finished
+  } else {
+    @round += 1
+    @phase = :marching
+  }
+}
+
+// Whoever finishes has answered twelve left turns and twelve right turns.
+pub proof fn finished_session_is_balanced(session: Session) {
+  require session.phase == :finished
+  claim session.answers.count(answer => answer.pause.turn < 0) == 12
+  claim session.answers.count(answer => answer.pause.turn > 0) == 12
+
+  prove session.answers.map(answer => answer.pause) == session.parade.pauses
+}
