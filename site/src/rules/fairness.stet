@@ -1,0 +1,53 @@
+// Proves that the measure can't blame the nose for a habit that has nothing to do with it.
+import ./pauses { Pause, is_paired }
+import ./pull { drag }
+import ./session { Answer, Session }
+
+// The player picked the same person for the same look, however the head was turned.
+pub spec fn ignores_the_head(answers: [Answer]) -> Bool {
+  every a in answers {
+    every b in answers {
+      if a.pause.level == b.pause.level and a.pause.watched == b.pause.watched {
+        a.picked == b.picked
+      }
+    }
+  }
+}
+
+// However wrong such a player's picks are, they add up to no pull at all.
+pub proof fn ignoring_the_head_gives_no_pull(session: Session) {
+  require session.phase == :finished, ignores_the_head(session.answers)
+  claim session.answers.sum(drag) == 0
+
+  answers = session.answers
+  prove answers.map(answer => answer.pause) == session.parade.pauses
+  prove every answer: Answer {
+    answers.count(other => other == answer) == answers.count(other => other == twin(answer))
+  } by {
+    twins_are_as_common(answers, answer)
+  }
+
+  prove is_permutation(answers.map(twin), answers)
+  prove answers.map(twin).sum(drag) == answers.sum(drag)
+  twins_drag_the_other_way(answers)
+}
+
+spec fn twin(answer: Answer) -> Answer { Answer { ..answer, pause: answer.pause.twin() } }
+
+proof fn twins_are_as_common(answers: [Answer], answer: Answer) {
+  require is_paired(answers.map(other => other.pause)), ignores_the_head(answers)
+  claim answers.count(other => other == answer) == answers.count(other => other == twin(answer))
+
+  if answers.has(answer) or answers.has(twin(answer)) {
+    prove answers.count(other => other == answer)
+      == answers.count(other => other.pause == answer.pause)
+    prove answers.count(other => other == twin(answer))
+      == answers.count(other => other.pause == answer.pause.twin())
+  }
+}
+
+proof fn twins_drag_the_other_way(answers: [Answer]) {
+  claim answers.map(twin).sum(drag) == -answers.sum(drag)
+
+  if answers.size > 0 { twins_drag_the_other_way(answers[..answers.size - 1]) }
+}

@@ -1,0 +1,57 @@
+import ./parade { Parade }
+import ./pauses { Pause }
+
+fn play(seed: Int, choose: fn(Pause) -> Int) -> List<Answer> {
+  Parade(seed).pauses.map(pause => Answer { pause, picked: choose(pause) })
+}
+
+fn nearest_to(pause: Pause, bearing: Int) -> Int {
+  places = List.filled_by(pause.level.crowd_size, place => place)
+  places.min_by(place => (pause.level.bearing(place) - bearing).abs()) else panic("no crowd")
+}
+
+test "a miss leans toward the nose if it's on the side that the head turned to" {
+  pause = Pause { level: :street, watched: 3, turn: -15 }
+  answers = [1, 3, 4].map(picked => Answer { pause, picked })
+  expect answers.map(miss) == [-16, 0, 8]
+  expect answers.map(lean) == [:toward, :exact, :away]
+}
+
+test "perfect picks have no pull" (seed: Int) {
+  pull = measure(play(seed, pause => pause.watched))
+  expect pull == Pull { slope: 0.0, drift: 0.0, margin: 0.0 } and pull.verdict() == :unmoved
+}
+
+test "always picking the first person has no pull either" (seed: Int) {
+  pull = measure(play(seed, _ => 0))
+  expect pull.slope == 0.0 and pull.verdict() is :unmoved | :unclear
+}
+
+test "picking whoever the nose points at is a pull of about 100%" (seed: Int) {
+  pull = measure(play(seed, pause => nearest_to(pause, pause.turn)))
+  expect 95 <= pull.percent() <= 105 and pull.verdict() == :led
+}
+
+test "the figures match a fit that was worked out by hand" {
+  // The misses are 6° at the turns of 20° and 25° to the right, and otherwise nothing.
+  var answers = List<Answer>()
+  for _ in 0..3 {
+    for turn in [-25, -20, -15, -10, 10, 15, 20, 25] {
+      pause = Pause { level: :square, watched: 4, turn }
+      answers.push(Answer { pause, picked: if turn >= 20 { 5 } else { 4 } })
+    }
+  }
+
+  // The slope is 3 * 270 / 8100, and the scatter is 216 - 54 - 81 = 81.
+  pull = measure(answers)
+  expect pull.slope.is_near(0.1, 1e-4) and pull.drift == 1.5
+  expect pull.margin.is_near(0.04422, 1e-4)
+}
+
+fn verdict_of(slope: F64, margin: F64) -> Verdict { Pull { slope, drift: 0.0, margin }.verdict() }
+
+expect verdict_of(0.30, 0.10) == :led
+expect verdict_of(0.29, 0.10) == :tugged
+expect verdict_of(0.10, 0.10) == :unmoved
+expect verdict_of(-0.11, 0.10) == :pushed
+expect verdict_of(0.35, 0.40) == :unclear
