@@ -1,0 +1,30 @@
+// A posed head, flattened into the polygons that the page draws.
+import ../rules/heads { Head }
+import ./eye { Eye, sides }
+import ./outline { Outline }
+import ./parts { Paint, Part }
+import ./pose { Pose }
+import ./solid { silhouette }
+import ./space { Camera }
+
+pub data Piece { paint: Paint, outline: Outline }
+
+// These are drawn in order, so only `near_eye` and `front` can cover an eye.
+pub data Figure { back: List<Piece>, far_eye: Eye, near_eye: Eye, front: List<Piece> }
+
+pub fn Figure.new(head: Head, pose: Pose) -> Figure {
+  // The side that the head turns toward swings away from the player.
+  far = if pose.turn < 0.0 { -1.0 } else { 1.0 }
+  sockets = parts.socket(head.sockets, far) + parts.socket(head.sockets, -far)
+  back = parts.skull() + parts.cheeks_and_mouth() + parts.hat(head.mayor) + sockets
+  Figure {
+    back: flatten(back, pose, :front),
+    far_eye: Eye(head, pose, far),
+    near_eye: Eye(head, pose, -far),
+    front: flatten(parts.brows_and_mustache() + parts.nose(head.nose), pose, :front),
+  }
+}
+
+pub fn flatten(solids: [Part], pose: Pose, camera: Camera) -> List<Piece> {
+  solids.map(part => Piece { paint: part.paint, outline: silhouette(part.solid, pose, camera) })
+}
