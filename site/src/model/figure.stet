@@ -10,14 +10,21 @@ import ./space { Camera }
 pub data Piece { paint: Paint, outline: Outline }
 
 // These are drawn in order, so only `near_eye` and `front` can cover an eye.
-pub data Figure { back: List<Piece>, far_eye: Eye, near_eye: Eye, front: List<Piece> }
+pub data Figure {
+  skull: List<Piece>,
+  back: List<Piece>,
+  far_eye: Eye,
+  near_eye: Eye,
+  front: List<Piece>,
+}
 
 pub fn Figure.new(head: Head, pose: Pose) -> Figure {
   // The side that the head turns toward swings away from the player.
   far = if pose.turn < 0.0 { -1.0 } else { 1.0 }
   sockets = parts.socket(head.sockets, far) + parts.socket(head.sockets, -far)
-  back = parts.skull() + parts.cheeks_and_mouth() + parts.hat(head.mayor) + sockets
+  back = parts.cheeks_and_mouth() + parts.hat(head.mayor) + sockets
   Figure {
+    skull: flatten(parts.skull(), pose, :front),
     back: flatten(back, pose, :front),
     far_eye: Eye(head, pose, far),
     near_eye: Eye(head, pose, -far),

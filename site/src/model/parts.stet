@@ -25,7 +25,7 @@ pub fn skull() -> List<Part> {
 }
 
 pub fn cheeks_and_mouth() -> List<Part> {
-  cheeks = sides.map(side => part(:blush, [egg(xyz(side * 128.0, 62, 140), xyz(46, 40, 30))]))
+  cheeks = sides.map(side => part(:blush, [egg(xyz(side * 122.0, 58, 136), xyz(42, 38, 16))]))
   cheeks + [
     part(:skin, [egg(xyz(0, 186, 125), xyz(62, 38, 45))]),
     part(:mouth, [
@@ -110,10 +110,11 @@ pub fn hat(mayor: Mayor) -> List<Part> {
       part(:hat, [plate(-226, 112), egg(xyz(0, -272, 0), xyz(108, 64, 108))]),
     ]
     :gherkin => [
-      drum(:hat, -200, 104, -325, 74),
-      part(:hat, [plate(-325, 74)]),
-      part(:trim, [ball(0, -326, 0, 5), ball(0, -326, 78, 5)]),
-      part(:trim, [ball(0, -326, 78, 5), ball(0, -256, 104, 15)]),
+      drum(:hat, -198, 112, -226, 108),
+      drum(:hat, -226, 98, -296, 74),
+      part(:hat, [plate(-296, 74)]),
+      part(:nose, [ball(0, -300, 0, 4), ball(-38, -340, 0, 20)]),
+      part(:nose, [ball(0, -300, 0, 4), ball(38, -340, 0, 20)]),
     ]
     :marzipan => [brim(112), drum(:hat, -204, 96, -352, 4), part(:trim, [ball(0, -354, 0, 22)])]
     :quibble => [
