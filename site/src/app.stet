@@ -1,16 +1,13 @@
 import ./model/pose { Pose }
 import ./rules/parade { Parade }
 import ./views/mayor
+import ./views/stage { Stage }
 
 const sample = Parade(3)
 
 view Page() {
   <main class="light">
     <mayor.Lighting/>
-    for i, head in sample.heads key i {
-      <svg viewBox="-300 -380 600 620" width="380" role="img" aria-label={head.mayor.title}>
-        <mayor.Face head={head} pose={Pose.at(sample.pauses[i * 4])}/>
-      </svg>
-    }
+    <Stage head={sample.heads[0]} pose={Pose.at(sample.pauses[0])}/>
   </main>
 }
