@@ -1,5 +1,9 @@
 import test_tabs { css, open_tab }
 
-test "the mayor stands in the street with two pupils" with test_tabs {
-  expect open_tab("/").count(css(".stage .pupil")) == 2
+test "picking one of five spectators shows who was watched" with test_tabs {
+  tab = open_tab("/")
+  tab.click("Start the parade")
+  expect tab.count(css(".spectator")) == 5 and tab.count(css(".watched")) == 0
+  tab.click(css(".spectator", text: "2"))
+  expect tab.texts(css(".picked")) == ["2"] and tab.count(css(".watched")) == 1
 }

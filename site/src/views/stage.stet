@@ -1,10 +1,10 @@
 // The street as the player sees it, from behind the crowd.
-import ../model/pose { Pose }
-import ../rules/heads { Head }
+import ../game
+import ./crowd { Crowd }
 import ./mayor
 import ./street
 
-pub view Stage(head: Head, pose: Pose) {
+pub view Stage() {
   <svg
     class="stage"
     viewBox="-510 -390 1020 880"
@@ -14,6 +14,13 @@ pub view Stage(head: Head, pose: Pose) {
   >
     <street.Backdrop travel={0.0}/>
     <street.Cart travel={0.0}/>
-    <mayor.Face head={head} pose={pose}/>
+    <mayor.Face head={game.session.head()} pose={game.pose}/>
+    <Crowd
+      round={game.session.round}
+      level={game.session.pause().level}
+      answer={game.session.answer()}
+      can_pick={game.session.phase == :asking}
+      on.pick={game.pick(value)}
+    />
   </svg>
 }
