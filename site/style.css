@@ -8,4 +8,33 @@
   --sight: #ffc629;
   --pick: #2f5fc4;
   --nose-line: #d8402f;
+  --right: #1b7550;
+  --font-size: 16px;
+  --font-heading: "Iowan Old Style", Georgia, "Liberation Serif", serif;
+}
+
+body { background: var(--ink) }
+h1, h2, h3, p, figure { margin: 0 }
+h1, h2, h3 { font-family: var(--font-heading); font-weight: 700 }
+main { max-width: 92rem; margin-inline: auto; padding: 0 1rem 1rem; background: none; color: var(--ink); outline: none }
+
+.theater {
+  display: grid;
+  grid-template: minmax(0, 1fr) / minmax(0, 1fr) 23rem;
+  height: clamp(34rem, 100dvh - 5rem, 60rem);
+  overflow: clip;
+  border-radius: 1rem;
+  background: var(--paper);
+}
+
+.eyebrow { color: #a53328; font-size: 0.75rem; font-weight: 700; letter-spacing: 0.06em; text-transform: uppercase }
+button.big { min-height: 3rem; padding-inline: 2rem; border-radius: 2rem; font-size: 1.1rem; font-weight: 700 }
+
+.lean-toward { --lean: #e8563f }
+.lean-exact { --lean: #3aa877 }
+.lean-away { --lean: #9a7be0 }
+
+@media (width < 56rem) {
+  main { display: flex; flex-direction: column; min-height: 100dvh; padding: 0 }
+  .theater { flex: 1; grid-template: min(88vw, 70svh) auto / minmax(0, 1fr); height: auto; border-radius: 0 }
 }

@@ -1,11 +1,35 @@
+import widgets/shortcuts { Command }
 import ./game
+import ./views/masthead { Masthead }
 import ./views/mayor
+import ./views/panel { Panel }
 import ./views/stage { Stage }
 
+const number_keys: List<shortcuts.Keys> = ["1", "2", "3", "4", "5", "6", "7", "8", "9"]
+
+const picks = List.filled_by(number_keys.size, place => {
+  Command { id: place, label: "Pick spectator {place + 1}", keys: number_keys[place] }
+})
+
+var listener = shortcuts.Listener()
+
+fn press(event: KeyEvent) {
+  // A held Enter would otherwise go on to press the next button, and skip the replay.
+  if event.repeat {
+    if event.key == "Enter" { event.prevent_default() }
+    return
+  }
+
+  if @listener.press(event, picks) is some(place) { game.pick(place) }
+}
+
 view Page() {
-  <main class="light">
+  <main class="light" on.keydown={press(event)}>
     <mayor.Lighting/>
-    <Stage/>
-    <button on.click={game.start()}>"Start the parade"</button>
+    <Masthead/>
+    <div class="theater">
+      <Stage/>
+      <Panel/>
+    </div>
   </main>
 }

@@ -1,9 +1,44 @@
 import test_tabs { css, open_tab }
+import ./player { march_on, open_parade, pick, wait_for_pause, watched_number }
 
-test "picking one of five spectators shows who was watched" with test_tabs {
-  tab = open_tab("/")
-  tab.click("Start the parade")
+with test_tabs
+
+test "a right pick is cheered and scored" {
+  tab = open_parade()
   expect tab.count(css(".spectator")) == 5 and tab.count(css(".watched")) == 0
-  tab.click(css(".spectator", text: "2"))
-  expect tab.texts(css(".picked")) == ["2"] and tab.count(css(".watched")) == 1
+  number = watched_number(tab)
+  pick(tab, number)
+  label = tab.attribute(css(".spectator.watched"), "aria-label") else ""
+  name = label.strip_prefix("{number}, ") else panic("someone else was watched")
+  expect tab.is_visible("Yes, {name}!") and tab.is_visible("Pause 1 of 24 · 1 right")
+  expect tab.count(css(".flags .lean-exact")) == 1
+}
+
+test "a wrong pick shows who it was, and can't be changed" {
+  tab = open_parade()
+  number = watched_number(tab)
+  wrong = number % 5 + 1
+  pick(tab, wrong)
+  tab.press("{number}")
+  expect tab.texts(css(".spectator.picked")) == ["{wrong}"]
+  expect tab.texts(css(".spectator.watched")) == ["{number}"]
+  expect tab.has_text(css("h2"), "It was the ") and tab.is_visible("Pause 1 of 24 · 0 right")
+  march_on(tab)
+  expect tab.count(css(".picked")) == 0 and tab.is_visible("Pause 2 of 24 · 0 right")
+}
+
+test "the keyboard alone can play, and a number that nobody wears does nothing" {
+  tab = open_tab("/")
+  tab.set_frame_rate(2)
+  tab.press("1")
+  tab.press("enter")
+  wait_for_pause(tab)
+  tab.press("6")
+  expect tab.count(css(".picked")) == 0
+  tab.press("5")
+  expect tab.texts(css(".spectator.picked")) == ["5"] and tab.is_focused("March on")
+  tab.press("enter")
+  wait_for_pause(tab)
+  tab.press_in(css(".spectator", text: "2"), each("enter", "space"))
+  expect tab.texts(css(".spectator.picked")) == ["2"] and tab.is_focused("March on")
 }

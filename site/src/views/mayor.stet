@@ -29,8 +29,8 @@ pub view Face(head: Head, pose: Pose) {
       <path class="print" d={strip.lines.map(line => "M{to_svg(line)}").join(" ")}/>
     }
     <Pieces pieces={@shapes.back}/>
-    <Eyeball eye={@shapes.far_eye}/>
-    <Eyeball eye={@shapes.near_eye}/>
+    <g class="far-eye"><Eyeball eye={@shapes.far_eye}/></g>
+    <g class="near-eye"><Eyeball eye={@shapes.near_eye}/></g>
     <Pieces pieces={@shapes.front}/>
   </g>
 }

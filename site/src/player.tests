@@ -1,0 +1,60 @@
+// A player for page tests, who knows nothing but what's drawn.
+import test_tabs { BrowserTab, becomes_true, css, open_tab }
+
+pub fn open_parade() -> BrowserTab {
+  tab = open_tab("/")
+  tab.set_frame_rate(2)
+  tab.click("Start the parade")
+  wait_for_pause(tab)
+  tab
+}
+
+pub fn wait_for_pause(tab: BrowserTab) {
+  expect becomes_true(10s, () => tab.is_visible("Who is he watching?"))
+}
+
+pub fn pick(tab: BrowserTab, number: Int) { tab.click(css(".spectator", text: "{number}")) }
+
+pub fn march_on(tab: BrowserTab) {
+  tab.click("March on")
+  wait_for_pause(tab)
+}
+
+// All the numbers in an attribute, such as a polygon's points or a transform.
+pub fn numbers(tab: BrowserTab, selector: Str, attribute: Str) -> List<F64> {
+  text = tab.attribute(css(selector), attribute) else panic("{selector} has no {attribute}")
+  spaced = text.replace(",", " ").replace("(", " ").replace(")", " ")
+  spaced.split(' ').list().filter_map(word => word.to_float())
+}
+
+pub fn middle(tab: BrowserTab, polygon: Str) -> (F64, F64) {
+  all = numbers(tab, polygon, "points")
+  var x = 0.0, y = 0.0
+  for i in 0..all.size by 2 {
+    x += all[i]
+    y += all[i + 1]
+  }
+
+  (x / F64(all.size / 2), y / F64(all.size / 2))
+}
+
+pub fn spectator_at(tab: BrowserTab, number: Int) -> List<F64> {
+  numbers(tab, ".spectator[aria-label^='{number},']", "transform")
+}
+
+// Lays a ruler from the middle of an eyeball through its pupil, and finds whose face it meets.
+fn follow_eye(tab: BrowserTab, eye: Str) -> List<Int> {
+  (x, y) = middle(tab, ".stage {eye} .lid")
+  (pupil_x, pupil_y) = middle(tab, ".stage {eye} .pupil")
+  List.filled_by(tab.count(css(".spectator")), i => i + 1).filter(number => {
+    face = spectator_at(tab, number)
+    (x + (pupil_x - x) * (face[1] - y) / (pupil_y - y) - face[0]).abs() < 5.0
+  })
+}
+
+// The number of the one spectator whom both eyes are drawn looking at.
+pub fn watched_number(tab: BrowserTab) -> Int {
+  met = follow_eye(tab, ".far-eye")
+  expect met.size == 1 and follow_eye(tab, ".near-eye") == met
+  met[0]
+}

@@ -1,0 +1,13 @@
+.masthead { display: flex; flex-wrap: wrap; align-items: center; gap: 0.25rem 1rem; min-height: 4rem; padding: 0.5rem 0.25rem; color: var(--paper) }
+h1 { flex: 1; color: inherit; font-size: clamp(1.1rem, 2.4vw, 1.9rem); white-space: nowrap }
+
+.progress { width: 27rem; font-size: 0.8rem }
+.progress p { display: flex; justify-content: space-between; gap: 0.5rem }
+.flags { display: flex; gap: 2px; margin-top: 0.2rem; border-top: 2px solid #fff5 }
+i { flex: 1; height: 1.05rem; background: var(--lean, #fff3); clip-path: polygon(0 0, 100% 0, 50% 100%) }
+i.current { background: var(--paper) }
+
+@media (width < 56rem) {
+  .masthead { min-height: 3rem; padding-inline: 0.75rem }
+  .progress { order: 1; width: 100% }
+}

@@ -1,0 +1,58 @@
+// The card beside the street, which says what's happening and what to do next.
+import ../game
+import ../rules/parade { pause_count, pauses_per_head }
+import ../rules/session { Answer }
+import ./words
+
+pub view Panel() {
+  <aside class="panel">
+    <div class="news" role="status">
+      if game.session.phase == :waiting {
+        <Welcome/>
+      } else if game.session.answer() is some(answer) {
+        <Outcome answer={answer}/>
+      } else {
+        <Question/>
+      }
+    </div>
+    if game.session.phase == :waiting {
+      <button class="primary big" on.click={game.start()} autofocus>"Start the parade"</button>
+    } else if game.session.phase == :revealed {
+      <button class="primary big" on.click={game.move_on()} autofocus>
+        if game.session.is_last_round() { "See your chart" } else { "March on" }
+      </button>
+    }
+  </aside>
+}
+
+view Welcome() {
+  <p class="eyebrow">"Six heads, {pause_count} pauses, three minutes"</p>
+  <h2>"His nose says one thing. His eyes say another."</h2>
+  <ol>
+    <li>"A giant papier-mâché mayor nods down the street."</li>
+    <li>"When he pauses, " <b>"pick the spectator he’s looking at."</b></li>
+    <li>"At the end, see how far his nose dragged your picks."</li>
+  </ol>
+}
+
+view Question() {
+  live head = game.session.head()
+  live level = game.session.pause().level
+
+  if game.session.phase == :asking {
+    <h2>"Who is he watching?"</h2>
+    <p>"Pick one of the {@level.crowd_size} spectators. They stand {@level.least_gap}° apart."</p>
+  } else {
+    if game.session.round % pauses_per_head == 0 {
+      <h2>"Here’s {@head.mayor.title}"</h2>
+    } else {
+      <h2>"On he nods…"</h2>
+    }
+    <p>"He has {words.features(@head)}."</p>
+  }
+}
+
+view Outcome(answer: Answer) {
+  <h2 class.right={answer.is_right()}>{words.outcome(game.session.round, answer)}</h2>
+  <p>{words.explanation(answer)}</p>
+}
