@@ -1,5 +1,5 @@
-import test_tabs { css, open_tab }
-import ./player { march_on, open_parade, pick, wait_for_pause, watched_number }
+import test_tabs { css, open_tab, wait }
+import ./player { march_on, middle, open_parade, pick, wait_for_pause, watched_number }
 
 with test_tabs
 
@@ -41,4 +41,31 @@ test "the keyboard alone can play, and a number that nobody wears does nothing" 
   wait_for_pause(tab)
   tab.press_in(css(".spectator", text: "2"), each("enter", "space"))
   expect tab.texts(css(".spectator.picked")) == ["2"] and tab.is_focused("March on")
+}
+
+test "he moves while he marches, takes no pick until he pauses, and then holds still" {
+  tab = open_tab("/")
+  tab.set_frame_rate(5)
+  tab.click("Start the parade")
+  setting_off = middle(tab, ".near-eye .pupil")
+  wait(1s)
+  expect middle(tab, ".near-eye .pupil") != setting_off
+  tab.press("3")
+  wait_for_pause(tab)
+  expect tab.count(css(".picked")) == 0
+  paused = middle(tab, ".near-eye .pupil")
+  wait(1m)
+  expect middle(tab, ".near-eye .pupil") == paused
+}
+
+test "someone who asks for less motion goes straight from pause to pause" {
+  tab = open_tab("/")
+  tab.set_reduced_motion(true)
+  waiting = middle(tab, ".near-eye .pupil")
+  wait(200ms)
+  expect middle(tab, ".near-eye .pupil") == waiting
+  tab.click("Start the parade")
+  tab.press("1")
+  tab.click("March on")
+  expect tab.is_visible("Who is he watching?")
 }

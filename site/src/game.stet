@@ -1,19 +1,74 @@
 // The game's state, and all that can change it.
+import ./model/march
 import ./model/pose { Pose }
+import ./rules/parade { pauses_per_head }
 import ./rules/session { Session }
 
 pub var session = Session(Random.below(1 << 48))
 
-pub live pose = Pose.at(@session.pause())
+// How long the mayor has been on the move, which sets where he is in his swaying.
+var sway_seconds = 0.35
+
+// A march begins in the pose `departure`, and its progress goes from 0 to 1.
+pub var departure = Pose { turn: 0.0, gaze: 0.0 }
+var progress = 0.0
+
+// The share of the way to this round's crowd that's still to go.
+pub live way_to_go = match @session.phase {
+  :waiting => 1.0
+  :marching => 1.0 - march.ease(@progress)
+  else => 0.0
+}
+
+pub live is_changing_heads =
+  @session.phase == :marching and @session.round > 0 and @session.round % pauses_per_head == 0
+
+pub live pose = match @session.phase {
+  :waiting => march.looking_about(@sway_seconds)
+  :marching => march.between(@departure, Pose.at(@session.pause()), @progress, @sway_seconds)
+  else => Pose.at(@session.pause())
+}
 
 pub fn start() {
+  if @session.phase != :waiting { return }
+  @departure = @pose
   @session.start()
-  @session.halt()
+  set_off()
 }
 
 pub fn pick(place: Int) { _ = @session.pick(place) }
 
 pub fn move_on() {
+  if @session.phase != :revealed { return }
+  @departure = @pose
   @session.move_on()
-  @session.halt()
+  set_off()
+}
+
+fn set_off() {
+  @progress = 0.0
+  if prefers_stillness() { @session.halt() }
+}
+
+fn prefers_stillness() -> Bool { Window.matches_media("(prefers-reduced-motion: reduce)") }
+
+task animate {
+  run while @session.phase is :waiting | :marching
+
+  var last_frame = await Window.next_frame()
+  loop {
+    now = await Window.next_frame()
+    advance((now - last_frame) / 1000.0)
+    last_frame = now
+  }
+}
+
+fn advance(seconds: F64) {
+  if @session.phase == :marching {
+    @sway_seconds += seconds
+    @progress += seconds / (if @is_changing_heads { 3.4 } else { 2.2 })
+    if @progress >= 1.0 { @session.halt() }
+  } else if not prefers_stillness() {
+    @sway_seconds += seconds / 4.0
+  }
 }

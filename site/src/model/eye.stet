@@ -15,7 +15,7 @@ pub data Fit { radius: F64, spacing: F64, across: F64, up: F64, down: F64, fulln
 
 pub table fit(sockets: Sockets) -> Fit {
   :bulging  => Fit { radius: 68, spacing: 78, across: 84, up: 62, down: 72 }
-  :hooded   => Fit { radius: 66, spacing: 80, across: 80, up: 14, down: 62, fullness: 0.8 }
+  :hooded   => Fit { radius: 66, spacing: 80, across: 84, up: 22, down: 62, fullness: 0.8 }
   :almond   => Fit { radius: 66, spacing: 84, across: 88, up: 36, down: 52, fullness: 1.3 }
   :porthole => Fit { radius: 62, spacing: 88, across: 82, up: 70, down: 76 }
   :boxed    => Fit { radius: 62, spacing: 86, across: 76, up: 34, down: 48, fullness: 0.4 }

@@ -1,5 +1,6 @@
 import ../rules/heads { Mayor, Nose, Pupils, Sockets }
 import ./every_case { every_pause }
+import ./march
 import ./outline { Point, encloses }
 
 fn overlap(a: [Point], b: [Point]) -> Bool {
@@ -47,4 +48,27 @@ test "the check notices pupils that are behind the lids or the nose" {
   expect shows_a_whole_pupil(figure)
   figure.front.push(Piece { paint: :nose, outline: figure.far_eye.shell })
   expect not shows_a_whole_pupil(figure)
+}
+
+test "a whole pupil shows all through a march" (head: Head, from: u8, to: u8, start: u8) {
+  pauses = every_pause()
+  (first, last) = (Pose.at(pauses[from % pauses.size]), Pose.at(pauses[to % pauses.size]))
+  for step in 0..=10 {
+    pose = march.between(first, last, F64(step) / 10.0, F64(start) + F64(step) / 5.0)
+    expect shows_a_whole_pupil(Figure(head, pose))
+  }
+}
+
+test "a whole pupil shows at the top and bottom of a nod, with the eyes hard against the turn" {
+  head = Head {
+    mayor: :bumble,
+    sockets: each(Sockets.all),
+    pupils: each(Pupils.all),
+    nose: each(Nose.all),
+  }
+
+  for tick in 0..2000 {
+    pose = march.looking_about(F64(tick) / 20.0)
+    if (pose.turn - pose.gaze).abs() > 44.0 { expect shows_a_whole_pupil(Figure(head, pose)) }
+  }
 }

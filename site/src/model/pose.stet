@@ -4,6 +4,7 @@ import ./space { Vector, on_curb, xyz }
 // How the head is held and where it looks, in degrees. There's one `gaze` for both eyes, so they
 // can't disagree, and it's a bearing in the street, so turning the head doesn't move it.
 pub data Pose { turn: F64, gaze: F64, nod: F64 = 10.0, tilt: F64 = 0.0 }
+pub Pose is vector
 
 pub fn Pose.at(pause: Pause) -> Pose { Pose { turn: F64(pause.turn), gaze: F64(pause.gaze()) } }
 
