@@ -13,6 +13,10 @@ var sway_seconds = 0.35
 pub var departure = Pose { turn: 0.0, gaze: 0.0 }
 var progress = 0.0
 
+// After a pick, the player can turn the head by hand to see the illusion come and go.
+pub var tried_turn: Int? = none
+pub live shown_turn: Int = @tried_turn else @session.pause().turn
+
 // The share of the way to this round's crowd that's still to go.
 pub live way_to_go = match @session.phase {
   :waiting => 1.0
@@ -26,7 +30,7 @@ pub live is_changing_heads =
 pub live pose = match @session.phase {
   :waiting => march.looking_about(@sway_seconds)
   :marching => march.between(@departure, Pose.at(@session.pause()), @progress, @sway_seconds)
-  else => Pose.at(@session.pause())
+  else => Pose { ..Pose.at(@session.pause()), turn: F64(@shown_turn) }
 }
 
 pub fn start() {
@@ -38,6 +42,8 @@ pub fn start() {
 
 pub fn pick(place: Int) { _ = @session.pick(place) }
 
+pub fn try_turn(degrees: Int) { @tried_turn = degrees }
+
 pub fn move_on() {
   if @session.phase != :revealed { return }
   @departure = @pose
@@ -47,6 +53,7 @@ pub fn move_on() {
 
 fn set_off() {
   @progress = 0.0
+  @tried_turn = none
   if prefers_stillness() { @session.halt() }
 }
 

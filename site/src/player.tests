@@ -58,3 +58,6 @@ pub fn watched_number(tab: BrowserTab) -> Int {
   expect met.size == 1 and follow_eye(tab, ".near-eye") == met
   met[0]
 }
+
+// How far the nose is drawn to the right of the middle of the head.
+pub fn nose_offset(tab: BrowserTab) -> F64 { middle(tab, ".stage .near-eye ~ .paint-nose").0 }

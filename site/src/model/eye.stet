@@ -1,10 +1,9 @@
 // An eye is a ball that swivels inside a shell. The shell and its opening turn with the head, and
 // the iris and pupil are painted on the ball.
 import ../rules/heads { Head, Pupils, Sockets }
-import ./outline { Outline, Point, around }
+import ./outline { Outline, Point, around, circle, polar }
 import ./pose { Pose }
-import ./solid { ball, silhouette }
-import ./space { Camera, Vector, xyz }
+import ./space { Camera, Vector, curb_z, xyz }
 
 // Anything that comes in a pair is built once for each of these, which multiplies its x.
 pub const sides = [-1.0, 1.0]
@@ -36,8 +35,7 @@ pub data Eye {
 
 pub fn Eye.new(head: Head, pose: Pose, side: F64) -> Eye {
   socket = fit(head.sockets)
-  seat = socket.seat(side)
-  center = pose.place(seat)
+  center = pose.place(socket.seat(side))
   aim = pose.aim_from(center)
   shell = Globe {
     center,
@@ -50,11 +48,16 @@ pub fn Eye.new(head: Head, pose: Pose, side: F64) -> Eye {
   Eye {
     center,
     aim,
-    shell: silhouette([ball(seat.x, seat.y, seat.z, socket.radius)], pose, :front),
+    shell: circle(Camera.front.project(center), socket.radius),
     opening: around(48, angle => shell.wrap(opening_edge(socket, angle))),
     iris: around(32, angle => eyeball.wrap(polar(iris_radius(head.pupils), angle))),
     pupil: around(40, angle => eyeball.wrap(pupil_edge(head.pupils, angle))),
   }
+}
+
+// The two ends of the line of sight, from just clear of the eye to where it reaches the crowd.
+pub fn Eye.sight_line(self, clearance: F64) -> (Vector, Vector) {
+  (@center + @aim * clearance, @center + @aim * ((curb_z - @center.z) / @aim.z))
 }
 
 type Globe { center: Vector, radius: F64, forward: Vector, right: Vector }
@@ -92,5 +95,3 @@ fn pupil_edge(pupils: Pupils, angle: F64) -> Point {
     :star => Point { x: x * x.abs().pow(1.8), y: y * y.abs().pow(1.8) } * 21.0
   }
 }
-
-fn polar(radius: F64, angle: F64) -> Point { Point { x: angle.cos(), y: angle.sin() } * radius }

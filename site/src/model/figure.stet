@@ -1,7 +1,7 @@
 // A posed head, flattened into the polygons that the page draws.
 import ../rules/heads { Head }
-import ./eye { Eye, sides }
-import ./outline { Outline }
+import ./eye { Eye, fit, sides }
+import ./outline { Outline, circle }
 import ./parts { Paint, Part }
 import ./pose { Pose }
 import ./solid { silhouette }
@@ -32,6 +32,21 @@ pub fn Figure.new(head: Head, pose: Pose) -> Figure {
   }
 }
 
-pub fn flatten(solids: [Part], pose: Pose, camera: Camera) -> List<Piece> {
+// The head from above, with its hat and its lids off, so that the eyeballs show.
+pub fn from_above(head: Head, pose: Pose) -> List<Piece> {
+  radius = fit(head.sockets).radius
+  eyeballs = sides.flat_map(side => {
+    eye = Eye(head, pose, side)
+    pupil = eye.center + eye.aim * (radius - 12.0)
+    [
+      Piece { paint: :white, outline: circle(Camera.overhead.project(eye.center), radius) },
+      Piece { paint: :black, outline: circle(Camera.overhead.project(pupil), 20.0) },
+    ]
+  })
+
+  flatten(parts.nose(head.nose) + parts.skull(), pose, :overhead) + eyeballs
+}
+
+fn flatten(solids: [Part], pose: Pose, camera: Camera) -> List<Piece> {
   solids.map(part => Piece { paint: part.paint, outline: silhouette(part.solid, pose, camera) })
 }

@@ -14,6 +14,12 @@ pub fn around<T: Owned>(steps: Size, at: fn(F64) -> T) -> List<T> {
   List.filled_by(steps, step => at(tau * F64(step) / F64(steps)))
 }
 
+pub fn polar(radius: F64, angle: F64) -> Point { Point { x: angle.cos(), y: angle.sin() } * radius }
+
+pub fn circle(center: Point, radius: F64) -> Outline {
+  around(40, angle => center + polar(radius, angle))
+}
+
 // The smallest convex outline round some points, by Andrew's monotone chain.
 pub fn hull(take points: List<Point>) -> Outline {
   points.sort_with((a, b) => a.x < b.x or (a.x == b.x and a.y < b.y))

@@ -6,7 +6,7 @@ import ./solid { Solid, ball, corner, disc, egg, plate }
 import ./space { xyz }
 
 // Each mayor has his own colors for these, in the style sheet.
-pub type Paint = skin | blush | hair | hat | trim | nose | nose_shade | mouth | white
+pub type Paint = skin | blush | hair | hat | trim | nose | nose_shade | mouth | white | black
 
 pub data Part { paint: Paint, solid: Solid }
 

@@ -36,7 +36,7 @@ view Body(person: Person, number: Int) {
     <circle class="skin" cx="-32" cy="4" r="7"/>
     <circle class="skin" cx="32" cy="4" r="7"/>
     <circle class="skin" r="32"/>
-    <path class="hair" d="M-28 15 A32 32 0 1 1 28 15 q-9 11 -19 6 q-9 8 -18 0 q-10 5 -19 -6Z"/>
+    <path class="hair" d="M-28 15 A32 32 0 1 1 28 15 L20 28 14 19 7 31 0 21 -7 31 -14 19 -20 28Z"/>
     <g class="face">
       <path class="eyes" d="M-11 -1 v2 M11 -1 v2"/>
       <path class="smile" d="M-12 12 a12 11 0 0 0 24 0Z"/>

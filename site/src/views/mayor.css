@@ -1,5 +1,6 @@
 .lighting { position: absolute; width: 0; height: 0 }
 .painted { stroke: var(--ink); stroke-width: 3; stroke-linejoin: round }
+.scalp { stroke-width: 6 }
 
 .mayor-bumble { --skin: #f7c59a; --blush: #f0907f; --hair: #f6f1e7; --hat: #38345c; --trim: #f2b632; --nose: #e8603c; --iris: #4aa3d8 }
 .mayor-crumpet { --skin: #f9dd7d; --blush: #f29a66; --hair: #6b4034; --hat: #2f7d6d; --trim: #f5cd5b; --nose: #e0873f; --iris: #d99a2b }
@@ -22,4 +23,4 @@
 .print { fill: none; stroke-opacity: 0.13; stroke-width: 4; stroke-dasharray: 9 3 4 3 14 3 }
 .lid { fill: color-mix(in srgb, var(--skin) 45%, var(--blush)) }
 .iris { fill: var(--iris); stroke-width: 2 }
-.pupil { fill: #17101f; stroke: none }
+.pupil, .paint-black { fill: #17101f; stroke: none }

@@ -35,6 +35,12 @@ pub view Face(head: Head, pose: Pose) {
   </g>
 }
 
+pub view Scalp(head: Head, pose: Pose) {
+  <g class="painted scalp mayor-{head.mayor.name}">
+    <Pieces pieces={figure.from_above(head, pose)}/>
+  </g>
+}
+
 view Pieces(pieces: [Piece]) {
   for i, piece in pieces key i {
     points = to_svg(piece.outline)

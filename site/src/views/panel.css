@@ -7,3 +7,9 @@ li::marker { color: var(--nose-line); font-weight: 800 }
 
 /* On a phone the card is below the street, and the button has to stay within reach. */
 button { position: sticky; bottom: 0.75rem; flex: none; margin-top: auto }
+
+label { gap: 0.2rem; margin: 0; font-size: 0.9rem }
+
+@media (width < 56rem) {
+  .panel { --plan-height: 17rem; padding: 1rem }
+}

@@ -2,6 +2,7 @@
 import ../game
 import ../rules/parade { pause_count, pauses_per_head }
 import ../rules/session { Answer }
+import ./overhead
 import ./words
 
 pub view Panel() {
@@ -16,11 +17,14 @@ pub view Panel() {
       }
     </div>
     if game.session.phase == :waiting {
+      <overhead.Plan round={-1} level={:lane} answer={none} label="His head and eyes from above">
+        <overhead.Sighting head={game.session.head()} pose={game.pose}/>
+      </overhead.Plan>
       <button class="primary big" on.click={game.start()} autofocus>"Start the parade"</button>
-    } else if game.session.phase == :revealed {
-      <button class="primary big" on.click={game.move_on()} autofocus>
-        if game.session.is_last_round() { "See your chart" } else { "March on" }
-      </button>
+    } else if game.session.answer() is some(answer) {
+      <Review answer={answer}/>
+    } else {
+      <overhead.Mystery round={game.session.round} level={game.session.pause().level}/>
     }
   </aside>
 }
@@ -55,4 +59,27 @@ view Question() {
 view Outcome(answer: Answer) {
   <h2 class.right={answer.is_right()}>{words.outcome(game.session.round, answer)}</h2>
   <p>{words.explanation(answer)}</p>
+}
+
+view Review(answer: Answer) {
+  <overhead.Replay
+    round={game.session.round}
+    answer={answer}
+    head={game.session.head()}
+    pose={game.pose}
+  />
+  <label>
+    "Turn his head. His gaze won’t budge."
+    <input
+      type="range"
+      min="-25"
+      max="25"
+      aria-valuetext={words.angle(game.shown_turn)}
+      value={game.shown_turn}
+      on.input={game.try_turn(value)}
+    />
+  </label>
+  <button class="primary big" on.click={game.move_on()} autofocus>
+    if game.session.is_last_round() { "See your chart" } else { "March on" }
+  </button>
 }

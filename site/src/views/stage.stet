@@ -1,6 +1,7 @@
 // The street as the player sees it, from behind the crowd. The camera keeps up with the mayor, so
 // it's the street that slides by.
 import ../game
+import ../model/eye { Eye, sides }
 import ../model/pose { Pose }
 import ../rules/heads { Head }
 import ./crowd { Crowd }
@@ -37,6 +38,8 @@ pub view Stage() {
       x={if game.is_changing_heads { -@ahead } else { 0.0 }}
     />
     if @session.phase is :waiting | :marching { <CrowdBehind/> }
+    // The beams would spoil the illusion, so they go once the player turns the head.
+    if @session.phase == :revealed and game.tried_turn is none { <Beams/> }
     <g transform="translate({@ahead} 0)">
       <Crowd
         key={@session.round}
@@ -55,6 +58,14 @@ view Effigy(head: Head, pose: Pose, x: F64) {
     <street.Cart travel={@travel}/>
     <mayor.Face head={head} pose={pose}/>
   </g>
+}
+
+view Beams() {
+  for i, side in sides key i {
+    (from, to) = Eye(game.session.head(), game.pose, side).sight_line(clearance: 150.0)
+    <line class="beam" x1={from.x} y1={from.y} x2={to.x} y2={to.y}/>
+    <line class="beam core" x1={from.x} y1={from.y} x2={to.x} y2={to.y}/>
+  }
 }
 
 // The crowd that he's leaving. Before the first round, it's the one that sees him off.

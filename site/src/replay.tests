@@ -1,0 +1,67 @@
+import test_tabs { BrowserTab, css }
+import ./player { march_on, nose_offset, numbers, open_parade, pick, spectator_at, watched_number }
+
+with test_tabs
+
+const slider = "Turn his head. His gaze won’t budge."
+
+fn line_end(tab: BrowserTab, line: Str) -> (F64, F64) {
+  (numbers(tab, line, "x2")[0].round(), numbers(tab, line, "y2")[0].round())
+}
+
+fn marker_at(tab: BrowserTab, marker: Str) -> (F64, F64) {
+  at = numbers(tab, marker, "transform")
+  (at[0].round(), at[1].round())
+}
+
+fn nose_bearing(tab: BrowserTab) -> Int {
+  (x, z) = line_end(tab, ".nose-line")
+  x.atan2(z).to_degrees().round().to_int_clamped()
+}
+
+test "the replay draws both sight lines to the watched spectator, and only after the pick" {
+  tab = open_parade()
+  for _ in 0..6 {
+    expect tab.count(css(".sight-line, .nose-line, .beam, .seen")) == 0
+    number = watched_number(tab)
+    wrong = number % 5 + 1
+    pick(tab, wrong)
+    expect tab.texts(css(".seen")) == ["{number}"] and tab.texts(css(".chosen")) == ["{wrong}"]
+    expect line_end(tab, ".scalp + .sight-line") == marker_at(tab, ".seen")
+    expect line_end(tab, ".sight-line + .sight-line") == marker_at(tab, ".seen")
+    expect line_end(tab, ".pick-line") == marker_at(tab, ".chosen")
+    face = spectator_at(tab, number)
+    expect line_end(tab, ".core + .beam") == (face[0].round(), face[1])
+    march_on(tab)
+  }
+}
+
+test "the words under a miss agree with the pictures" {
+  tab = open_parade()
+  for _ in 0..8 {
+    number = watched_number(tab)
+    pick(tab, if number == 5 { 3 } else { number + 1 })
+    side = if nose_offset(tab) < 0.0 { "left" } else { "right" }
+    expect (nose_bearing(tab) < 0) == (side == "left")
+    miss = if number == 5 { "24° left" } else { "12° right" }
+    way = if miss.ends_with(side) { "with" } else { "against" }
+    nose = "His nose pointed {nose_bearing(tab).abs()}° {side}"
+    expect tab.is_visible("{nose}, and your pick went {way} it, {miss} of his gaze.")
+    march_on(tab)
+  }
+}
+
+test "turning his head by hand moves his nose and not his gaze, and doesn't carry over" {
+  tab = open_parade()
+  number = watched_number(tab)
+  pick(tab, 1)
+  for turn in [-25, 25, 3] {
+    tab.type(slider, "{turn}")
+    expect nose_bearing(tab) == turn and (nose_offset(tab) < 0.0) == (turn < 0)
+    expect watched_number(tab) == number
+  }
+
+  march_on(tab)
+  pick(tab, 1)
+  expect nose_bearing(tab).abs() >= 10 and tab.value(slider) == "{nose_bearing(tab)}"
+}

@@ -1,0 +1,31 @@
+.overhead { display: flex; flex: 1; flex-direction: column; gap: 0.3rem; min-height: 9rem }
+svg { flex: 1 1 0; width: 100%; min-height: var(--plan-height, 0); border-radius: 0.75rem; background: #f3e8d3 }
+.sidewalk { fill: #e2d1b8 }
+text { fill: var(--ink); font-size: 60px; font-weight: 800; text-anchor: middle }
+
+.mystery { fill: none; stroke: #b9a586; stroke-width: 8; stroke-dasharray: 26 20 }
+.question { fill: #b9a586; font-size: 230px }
+.hint { fill: #6f6050; font-size: 54px; font-weight: 400 }
+
+.marker circle { fill: #fffdf6; stroke: var(--ink); stroke-width: 5 }
+.chosen circle { fill: var(--pick) }
+.chosen text { fill: white }
+.seen circle { fill: var(--sight) }
+.seen text { fill: var(--ink) }
+
+line { stroke-width: 8 }
+.pick-line { stroke: var(--pick) }
+.nose-line { stroke: var(--nose-line); stroke-dasharray: 26 18 }
+.sight-line { stroke: #e9a400; stroke-width: 13; stroke-dasharray: 1 }
+
+figcaption { display: flex; justify-content: center; gap: 1rem; margin: 0; color: inherit; font-size: 0.8rem }
+span::before { content: ""; display: inline-block; width: 1.2rem; margin-right: 0.35rem; vertical-align: middle }
+.key-sight::before { border-top: 4px solid #e9a400 }
+.key-nose::before { border-top: 3px dashed var(--nose-line) }
+.key-pick::before { border-top: 3px solid var(--pick) }
+
+@media (prefers-reduced-motion: no-preference) {
+  .sight-line { animation: reach 0.9s ease-out }
+}
+
+@keyframes reach { from { stroke-dashoffset: 1 } }
