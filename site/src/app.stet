@@ -3,6 +3,7 @@ import ./game
 import ./views/masthead { Masthead }
 import ./views/mayor
 import ./views/panel { Panel }
+import ./views/results { Results }
 import ./views/stage { Stage }
 
 const number_keys: List<shortcuts.Keys> = ["1", "2", "3", "4", "5", "6", "7", "8", "9"]
@@ -27,9 +28,13 @@ view Page() {
   <main class="light" on.keydown={press(event)}>
     <mayor.Lighting/>
     <Masthead/>
-    <div class="theater">
-      <Stage/>
-      <Panel/>
-    </div>
+    if game.session.phase == :finished {
+      <Results/>
+    } else {
+      <div class="theater">
+        <Stage/>
+        <Panel/>
+      </div>
+    }
   </main>
 }

@@ -4,7 +4,7 @@ import ./model/pose { Pose }
 import ./rules/parade { pauses_per_head }
 import ./rules/session { Session }
 
-pub var session = Session(Random.below(1 << 48))
+pub var session = new_session()
 
 // How long the mayor has been on the move, which sets where he is in his swaying.
 var sway_seconds = 0.35
@@ -32,6 +32,10 @@ pub live pose = match @session.phase {
   :marching => march.between(@departure, Pose.at(@session.pause()), @progress, @sway_seconds)
   else => Pose { ..Pose.at(@session.pause()), turn: F64(@shown_turn) }
 }
+
+fn new_session() -> Session { Session(Random.below(1 << 48)) }
+
+pub fn start_over() { @session = new_session() }
 
 pub fn start() {
   if @session.phase != :waiting { return }

@@ -61,3 +61,31 @@ pub fn watched_number(tab: BrowserTab) -> Int {
 
 // How far the nose is drawn to the right of the middle of the head.
 pub fn nose_offset(tab: BrowserTab) -> F64 { middle(tab, ".stage .near-eye ~ .paint-nose").0 }
+
+// The head's turn, as the replay draws it.
+pub fn nose_bearing(tab: BrowserTab) -> Int {
+  (x, z) = (numbers(tab, ".nose-line", "x2")[0], numbers(tab, ".nose-line", "y2")[0])
+  x.atan2(z).to_degrees().round().to_int_clamped()
+}
+
+// What the player noted down in one round. Spectators go by their numbers, and the rest is degrees.
+pub data Note { watched: Int, picked: Int, turn: Int, miss: Int }
+
+// Plays through to the chart. `slip` is given the side that the nose is on, as -1 or 1, and says
+// how many places to the right of the watched spectator to pick, as far as the crowd goes.
+pub fn play_parade(tab: BrowserTab, slip: fn(Int) -> Int) -> List<Note> {
+  var notes = List<Note>()
+  for round in 0..24 {
+    (crowd, gap) = [(5, 12), (7, 8), (9, 6)][round / 8]
+    expect tab.is_visible("Pick one of the {crowd} spectators. They stand {gap}° apart.")
+    expect tab.count(css(".spectator")) == crowd
+    watched = watched_number(tab)
+    picked = (watched + slip(if nose_offset(tab) < 0.0 { -1 } else { 1 })).clamp(1, crowd)
+    pick(tab, picked)
+    notes.push(Note { watched, picked, turn: nose_bearing(tab), miss: (picked - watched) * gap })
+    if round < 23 { march_on(tab) }
+  }
+
+  tab.click("See your chart")
+  notes
+}

@@ -1,5 +1,7 @@
 import test_tabs { BrowserTab, css }
-import ./player { march_on, nose_offset, numbers, open_parade, pick, spectator_at, watched_number }
+import ./player {
+  march_on, nose_bearing, nose_offset, numbers, open_parade, pick, spectator_at, watched_number,
+}
 
 with test_tabs
 
@@ -12,11 +14,6 @@ fn line_end(tab: BrowserTab, line: Str) -> (F64, F64) {
 fn marker_at(tab: BrowserTab, marker: Str) -> (F64, F64) {
   at = numbers(tab, marker, "transform")
   (at[0].round(), at[1].round())
-}
-
-fn nose_bearing(tab: BrowserTab) -> Int {
-  (x, z) = line_end(tab, ".nose-line")
-  x.atan2(z).to_degrees().round().to_int_clamped()
 }
 
 test "the replay draws both sight lines to the watched spectator, and only after the pick" {

@@ -1,7 +1,7 @@
 // The sentences that depend on how the game has gone.
 import ../model/townsfolk { crowd_at }
 import ../rules/heads { Head }
-import ../rules/pull
+import ../rules/pull { Pull, Verdict }
 import ../rules/session { Answer }
 
 pub fn features(head: Head) -> Text {
@@ -25,5 +25,24 @@ pub fn explanation(answer: Answer) -> Text {
     :exact => "{nose}, and it didn’t fool you."
     :toward => "{nose}, and your pick went with it, {miss} of his gaze."
     :away => "{nose}, and your pick went against it, {miss} of his gaze."
+  }
+}
+
+pub table headline(verdict: Verdict) -> Str {
+  :led     => "Led by the nose"
+  :tugged  => "A gentle tug"
+  :unmoved => "Nose-proof"
+  :unclear => "Too scattered to call"
+  :pushed  => "Contrary by nature"
+}
+
+pub fn meaning(fit: Pull) -> Text {
+  shift = "For every 10° that he turned his head, your pick slid {(F64(fit.percent().abs()) / 10.0).to_fixed(1)}°"
+  match fit.verdict() {
+    :led | :tugged => "{shift} the same way."
+    :pushed => "{shift} the other way. You may be reading where the pupils sit in their sockets."
+    :unmoved => "Your picks showed no clear lean with his nose, or against it."
+    :unclear =>
+      "Your picks varied too much to tell a pull from luck. Try again, and take your time."
   }
 }

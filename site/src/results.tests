@@ -1,0 +1,76 @@
+import test_tabs { css }
+import ./player {
+  Note, march_on, numbers, open_parade, pick, play_parade, wait_for_pause, watched_number,
+}
+
+with test_tabs
+
+// The squares of a parade's turns add up to 6 * (100 + 225 + 400 + 625).
+fn slope_of(notes: [Note]) -> F64 { F64(notes.sum(note => note.turn * note.miss)) / 8100.0 }
+
+test "following the drawn pupils finds all 24, after 12 turns to each side" {
+  set_time_limit(120s)
+  tab = open_parade()
+  notes = play_parade(tab, _ => 0)
+  expect notes.count(note => note.turn < 0) == 12 and notes.count(note => note.turn > 0) == 12
+  expect tab.is_visible("You found 24 of 24") and tab.is_visible("Nose-proof")
+  expect tab.texts(css(".figure > *")) == ["0%", "nose pull, give or take 0"]
+
+  tab.click("Another parade")
+  tab.click("Start the parade")
+  wait_for_pause(tab)
+  expect tab.is_visible("Pause 1 of 24 · 0 right")
+  var watched = List<Int>()
+  for _ in 0..5 {
+    watched.push(watched_number(tab))
+    pick(tab, 1)
+    march_on(tab)
+  }
+
+  expect watched != notes[..5].map(note => note.watched)
+}
+
+test "the result measures a player who leans with the nose, or against it" {
+  set_time_limit(120s)
+  (way, headline, words) = each((1, "Led by the nose", "same"), (-1, "Contrary by nature", "other"))
+  tab = open_parade()
+  notes = play_parade(tab, side => side * way)
+  expect tab.is_visible(headline)
+  expect tab.texts(css(".figure strong")) == ["{(slope_of(notes) * 100.0).to_fixed(0)}%"]
+  expect tab.has_text(
+    css(".meaning"),
+    "slid {(slope_of(notes).abs() * 10.0).to_fixed(1)}° the {words} way",
+  )
+  expect tab.is_visible("You found {notes.count(note => note.miss == 0)} of 24")
+  expect tab.texts(css(".key-dot")) == [
+    "Pulled with the nose: {notes.count(note => note.miss * note.turn > 0)}",
+    "Spot on: {notes.count(note => note.miss == 0)}",
+    "Pushed against it: {notes.count(note => note.miss * note.turn < 0)}",
+  ]
+}
+
+test "the chart puts every dot and the line where its axes say" {
+  set_time_limit(120s)
+  tab = open_parade()
+  notes = play_parade(tab, side => if side > 0 { 2 } else { 0 })
+  expect tab.texts(css(".y-tick")) == ["24° left", "12° left", "0°", "12° right", "24° right"]
+
+  // So a degree of miss is 7 units, and a degree of turn is 9.
+  expect tab.attribute(css(".y-tick", text: "24° right"), "transform") == "translate(-252 -168)"
+  expect tab.attribute(css(".x-tick", text: "20° right"), "transform") == "translate(180 168)"
+  for round, note in notes {
+    expect numbers(tab, "#dot-{round + 1}", "cy")[0].is_near(F64(-7 * note.miss), 0.01)
+    expect numbers(tab, "#dot-{round + 1}", "cx")[0]
+      .is_near(F64(9 * note.turn + 11 * (round / 8 - 1)), 0.01)
+  }
+
+  mean = F64(notes.sum(note => note.miss)) / 24.0
+  expect numbers(tab, ".fit", "y1")[0].is_near(-7.0 * (mean - 28.0 * slope_of(notes)), 0.01)
+  expect numbers(tab, ".fit", "y2")[0].is_near(-7.0 * (mean + 28.0 * slope_of(notes)), 0.01)
+
+  scatter = notes.sum(note => (F64(note.miss) - mean).powi(2)) - 8100.0 * slope_of(notes).powi(2)
+  margin = 2.074 * (scatter / 22.0).sqrt() / 90.0
+  expect tab.is_visible("nose pull, give or take {(margin * 100.0).to_fixed(0)}")
+  band = numbers(tab, ".band", "points")
+  expect (band[5] - band[3]).is_near(7.0 * 2.0 * 28.0 * margin, 0.01)
+}

@@ -1,0 +1,29 @@
+// What the player sees once the parade is over.
+import ../game
+import ../rules/parade { pause_count }
+import ../rules/pull
+import ./chart { Chart }
+import ./words
+
+pub view Results() {
+  live fit = pull.measure(game.session.answers)
+
+  <article class="results">
+    <section class="summary" tabindex="-1" aria-label="Your result" autofocus>
+      <p class="eyebrow">"You found {game.session.score()} of {pause_count}"</p>
+      <h2>{words.headline(@fit.verdict())}</h2>
+      <p class="figure">
+        <strong>"{@fit.percent()}%"</strong>
+        <span>"nose pull, give or take {@fit.margin_percent()}"</span>
+      </p>
+      <p class="meaning">{words.meaning(@fit)}</p>
+      <p class="aside">
+        "In 1824, William Wollaston drew one pair of eyes into two differently turned faces, and "
+        "they seemed to look two ways. Your parade did the same. Each look came twice, with the "
+        "head turned once left and once right."
+      </p>
+      <button class="primary big" on.click={game.start_over()}>"Another parade"</button>
+    </section>
+    <Chart answers={game.session.answers} fit={@fit}/>
+  </article>
+}
