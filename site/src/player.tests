@@ -69,7 +69,7 @@ pub fn nose_bearing(tab: BrowserTab) -> Int {
 }
 
 // What the player noted down in one round. Spectators go by their numbers, and the rest is degrees.
-pub data Note { watched: Int, picked: Int, turn: Int, miss: Int }
+pub data Note { watched: Int, picked: Int, turn: Int, miss: Int, explanation: Text }
 
 // Plays through to the chart. `slip` is given the side that the nose is on, as -1 or 1, and says
 // how many places to the right of the watched spectator to pick, as far as the crowd goes.
@@ -82,7 +82,14 @@ pub fn play_parade(tab: BrowserTab, slip: fn(Int) -> Int) -> List<Note> {
     watched = watched_number(tab)
     picked = (watched + slip(if nose_offset(tab) < 0.0 { -1 } else { 1 })).clamp(1, crowd)
     pick(tab, picked)
-    notes.push(Note { watched, picked, turn: nose_bearing(tab), miss: (picked - watched) * gap })
+    notes.push(Note {
+      watched,
+      picked,
+      turn: nose_bearing(tab),
+      miss: (picked - watched) * gap,
+      explanation: tab.texts(css(".news p"))[0],
+    })
+
     if round < 23 { march_on(tab) }
   }
 

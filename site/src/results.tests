@@ -74,3 +74,26 @@ test "the chart puts every dot and the line where its axes say" {
   band = numbers(tab, ".band", "points")
   expect (band[5] - band[3]).is_near(7.0 * 2.0 * 28.0 * margin, 0.01)
 }
+
+fn sided(degrees: Int) -> Text {
+  if degrees < 0 { "{-degrees}° left" } else if degrees > 0 { "{degrees}° right" } else { "0°" }
+}
+
+test "the gallery and the table go back over each head and each pause" {
+  set_time_limit(120s)
+  tab = open_parade()
+  notes = play_parade(tab, side => if side > 0 { -1 } else { 0 })
+  found = List.filled_by(6, i => notes[i * 4..i * 4 + 4].count(note => note.miss == 0))
+  expect tab.texts(css(".gallery b")) == found.map(count => "{count} of 4 found")
+  parts = tab.texts(css(".gallery small")).join(",").replace(" and ", ",").replace(", ", ",")
+  expect Set.of(parts.split(',').list()).size == 18
+
+  expect tab.texts(css("tbody tr > :nth-child(3)")) == notes.map(note => sided(note.turn))
+  expect tab.texts(css("tbody tr > :nth-child(4)")) == notes.map(note => sided(note.miss))
+  tab.click("Your miss")
+  tab.click("Replay 18")
+  expect tab.texts(css("dialog .explanation")) == [notes[17].explanation]
+  expect tab.texts(css("dialog .seen")) == ["{notes[17].watched}"]
+  tab.press("escape")
+  expect tab.count(css("dialog")) == 0
+}

@@ -35,6 +35,12 @@ pub view Face(head: Head, pose: Pose) {
   </g>
 }
 
+pub view Portrait(head: Head, pose: Pose) {
+  <svg viewBox="-290 -385 580 645" role="img" aria-label={head.mayor.title}>
+    <Face head={head} pose={pose}/>
+  </svg>
+}
+
 pub view Scalp(head: Head, pose: Pose) {
   <g class="painted scalp mayor-{head.mayor.name}">
     <Pieces pieces={figure.from_above(head, pose)}/>

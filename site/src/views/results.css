@@ -5,6 +5,8 @@ h2 { font-size: 2.3rem; line-height: 1.1 }
 strong { color: var(--nose-line); font-size: 4.5rem; font-weight: 800; line-height: 1 }
 .meaning { font-size: 1.1rem }
 .aside { color: #665a6e; font-size: 0.9rem }
+.more { display: grid; grid-column: 1 / -1; grid-template-columns: minmax(0, 1fr); gap: 0.75rem; padding-top: 1.25rem; border-top: 1px solid #e7d9c0 }
+h3 { font-size: 1.4rem }
 
 @media (width < 56rem) {
   .results { grid-template-columns: minmax(0, 1fr); padding: 1.25rem 1rem; border-radius: 0 }

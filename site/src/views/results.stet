@@ -3,6 +3,8 @@ import ../game
 import ../rules/parade { pause_count }
 import ../rules/pull
 import ./chart { Chart }
+import ./gallery { Gallery }
+import ./logbook { Logbook }
 import ./words
 
 pub view Results() {
@@ -25,5 +27,13 @@ pub view Results() {
       <button class="primary big" on.click={game.start_over()}>"Another parade"</button>
     </section>
     <Chart answers={game.session.answers} fit={@fit}/>
+    <section class="more">
+      <h3>"Head by head"</h3>
+      <Gallery session={game.session}/>
+    </section>
+    <section class="more">
+      <h3>"Pause by pause"</h3>
+      <Logbook session={game.session}/>
+    </section>
   </article>
 }

@@ -1,0 +1,70 @@
+// The chart's figures as a table, from which any pause can be replayed.
+import fields
+import extra/data_table { column }
+import widgets/dialog
+import ../model/pose { Pose }
+import ../rules/pull
+import ../rules/session { Session }
+import ./mayor
+import ./overhead
+import ./words
+
+data Entry { number: Int, mayor: Text, turn: Int, miss: Int, lean: Text }
+Entry is fields.Fields
+
+fn entries(session: Session) -> List<Entry> {
+  List.filled_by(session.answers.size, round => {
+    answer = session.answers[round]
+    Entry {
+      number: round + 1,
+      mayor: session.parade.head_at(round).mayor.title,
+      turn: answer.pause.turn,
+      miss: pull.miss(answer),
+      lean: pull.lean(answer).title,
+    }
+  })
+}
+
+pub view Logbook(session: Session) {
+  var replayed: Int? = none
+  live columns = [
+    column("number", "Pause"),
+    column("mayor", "Head"),
+    column("turn", "His nose"),
+    column("miss", "Your miss"),
+    column("lean", "Result"),
+  ]
+  live table =
+    data_table.table(entries(session), entry => "{entry.number}", @columns, is_paged: false)
+
+  <data_table.Table table={@table} label="Pause by pause">
+    view cell(entry, field) {
+      match field {
+        "number" => <button class="link" on.click={@replayed = entry.number - 1}>
+          "Replay {entry.number}"
+        </button>
+        "turn" => "{words.angle(entry.turn)}"
+        "miss" => "{words.angle(entry.miss)}"
+        else => "{@table.cell_text(entry, field)}"
+      }
+    }
+  </data_table.Table>
+  if @replayed is some(round) {
+    <Flashback session={session} round={round} on.close={@replayed = none}/>
+  }
+}
+
+view Flashback(session: Session, round: Int, on.close) {
+  live answer = session.answers[round]
+  live head = session.parade.head_at(round)
+
+  <dialog.Dialog class="flashback" aria-label="Pause {round + 1}" on.close={on.close()}>
+    <h2>{words.outcome(round, @answer)}</h2>
+    <p class="explanation">{words.explanation(@answer)}</p>
+    <div class="pictures">
+      <mayor.Portrait head={@head} pose={Pose.at(@answer.pause)}/>
+      <overhead.Replay round={round} answer={@answer} head={@head} pose={Pose.at(@answer.pause)}/>
+    </div>
+    <button type="button" on.click={on.close()}>"Close"</button>
+  </dialog.Dialog>
+}
