@@ -34,7 +34,11 @@ button.big { min-height: 3rem; padding-inline: 2rem; border-radius: 2rem; font-s
 .lean-exact { --lean: #3aa877 }
 .lean-away { --lean: #9a7be0 }
 
-@media (width < 56rem) {
+@media (width < 56rem) or (height < 36rem) {
   main { display: flex; flex-direction: column; min-height: 100dvh; padding: 0 }
-  .theater { flex: 1; grid-template: min(88vw, 70svh) auto / minmax(0, 1fr); height: auto; border-radius: 0 }
+  .theater { flex: 1; grid-template: min(86vw, 62svh) 1fr / minmax(0, 1fr); height: auto; border-radius: 0 }
+}
+
+@media (orientation: landscape) and ((width < 56rem) or (height < 36rem)) {
+  .theater { grid-template: 1fr / minmax(0, 1fr) min(23rem, 50%) }
 }

@@ -69,3 +69,15 @@ test "someone who asks for less motion goes straight from pause to pause" {
   tab.click("March on")
   expect tab.is_visible("Who is he watching?")
 }
+
+test "a whole round fits on the screen" {
+  (width, height) = each((390, 700), (800, 380), (1366, 650))
+  tab = open_parade()
+  tab.resize(width, height)
+  pick(tab, watched_number(tab) % 5 + 1)
+  expect not tab.overflows_horizontally(css("html"))
+  for part in [".stage", ".overhead", ".panel button"] {
+    box = tab.bounding_box(css(part))
+    expect box.y >= 0.0 and box.height >= 44.0 and box.y + box.height <= F64(height)
+  }
+}

@@ -28,7 +28,7 @@ fn entries(session: Session) -> List<Entry> {
 pub view Logbook(session: Session) {
   var replayed: Int? = none
   live columns = [
-    column("number", "Pause"),
+    column("number", "Pause", width: 110),
     column("mayor", "Head"),
     column("turn", "His nose"),
     column("miss", "Your miss"),

@@ -7,7 +7,11 @@ h1 { flex: 1; color: inherit; font-size: clamp(1.1rem, 2.4vw, 1.9rem); white-spa
 i { flex: 1; height: 1.05rem; background: var(--lean, #fff3); clip-path: polygon(0 0, 100% 0, 50% 100%) }
 i.current { background: var(--paper) }
 
-@media (width < 56rem) {
-  .masthead { min-height: 3rem; padding-inline: 0.75rem }
+@media (width < 56rem) or (height < 36rem) {
+  .masthead { min-height: 3rem; padding: 0.3rem 0.75rem }
+  .progress { width: 22rem }
+}
+
+@media (width < 40rem) {
   .progress { order: 1; width: 100% }
 }

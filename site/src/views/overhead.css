@@ -5,7 +5,7 @@ text { fill: var(--ink); font-size: 60px; font-weight: 800; text-anchor: middle 
 
 .mystery { fill: none; stroke: #b9a586; stroke-width: 8; stroke-dasharray: 26 20 }
 .question { fill: #b9a586; font-size: 230px }
-.hint { fill: #6f6050; font-size: 54px; font-weight: 400 }
+.hint { fill: #6f6050; font-size: 62px; font-weight: 400 }
 
 .marker circle { fill: #fffdf6; stroke: var(--ink); stroke-width: 5 }
 .chosen circle { fill: var(--pick) }
@@ -18,7 +18,7 @@ line { stroke-width: 8 }
 .nose-line { stroke: var(--nose-line); stroke-dasharray: 26 18 }
 .sight-line { stroke: #e9a400; stroke-width: 13; stroke-dasharray: 1 }
 
-figcaption { display: flex; justify-content: center; gap: 1rem; margin: 0; color: inherit; font-size: 0.8rem }
+figcaption { display: flex; flex-wrap: wrap; justify-content: center; gap: 0 0.75rem; margin: 0; color: inherit; font-size: 0.8rem }
 span::before { content: ""; display: inline-block; width: 1.2rem; margin-right: 0.35rem; vertical-align: middle }
 .key-sight::before { border-top: 4px solid #e9a400 }
 .key-nose::before { border-top: 3px dashed var(--nose-line) }

@@ -25,7 +25,7 @@ pub view Mystery(round: Int, level: Level) {
     <circle class="mystery" r="205"/>
     <text class="question" y="80">"?"</text>
     <text class="hint" y="560">"His sight lines will show"</text>
-    <text class="hint" y="630">"here, once you’ve picked."</text>
+    <text class="hint" y="640">"here, once you’ve picked."</text>
   </Plan>
 }
 

@@ -5,11 +5,16 @@ h2.right { color: var(--right) }
 ol { display: grid; gap: 0.3rem; margin: 0.3rem 0 0; padding-left: 1.3rem; list-style: decimal }
 li::marker { color: var(--nose-line); font-weight: 800 }
 
-/* On a phone the card is below the street, and the button has to stay within reach. */
-button { position: sticky; bottom: 0.75rem; flex: none; margin-top: auto }
-
+button { flex: none }
 label { gap: 0.2rem; margin: 0; font-size: 0.9rem }
 
-@media (width < 56rem) {
-  .panel { --plan-height: 17rem; padding: 1rem }
+/* On a phone the replay goes beside the words, so that a round needs no scrolling. */
+@media (width < 56rem) or (height < 36rem) {
+  .panel { display: grid; grid-template: 1fr auto auto / minmax(0, 1fr) minmax(0, 1fr); gap: 0.4rem 0.75rem; padding: 0.75rem; font-size: 0.9rem; line-height: 1.35 }
+  .panel :global(.overhead) { grid-area: 1 / 2 / 4 }
+  .panel.welcome { grid-template-columns: minmax(0, 1fr) }
+  .welcome :global(.overhead) { display: none }
+  h2 { font-size: 1.2rem }
+  label { font-size: 0.8rem }
+  button.big { padding-inline: 0.5rem }
 }

@@ -6,7 +6,7 @@ import ./overhead
 import ./words
 
 pub view Panel() {
-  <aside class="panel">
+  <aside class="panel" class.welcome={game.session.phase == :waiting}>
     <div class="news" role="status">
       if game.session.phase == :waiting {
         <Welcome/>

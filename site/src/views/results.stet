@@ -21,8 +21,8 @@ pub view Results() {
       <p class="meaning">{words.meaning(@fit)}</p>
       <p class="aside">
         "In 1824, William Wollaston drew one pair of eyes into two differently turned faces, and "
-        "they seemed to look two ways. Your parade did the same. Each look came twice, with the "
-        "head turned once left and once right."
+        "they seemed to look two ways. Your parade played the same trick. Each look came twice, "
+        "with the head turned once left and once right."
       </p>
       <button class="primary big" on.click={game.start_over()}>"Another parade"</button>
     </section>

@@ -1,5 +1,6 @@
 .stage {
   display: block;
+  contain: size;
   width: 100%;
   height: 100%;
   background: linear-gradient(#9fd4e8, #e9f4ec 70%);

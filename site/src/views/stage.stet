@@ -40,16 +40,7 @@ pub view Stage() {
     if @session.phase is :waiting | :marching { <CrowdBehind/> }
     // The beams would spoil the illusion, so they go once the player turns the head.
     if @session.phase == :revealed and game.tried_turn is none { <Beams/> }
-    <g transform="translate({@ahead} 0)">
-      <Crowd
-        key={@session.round}
-        round={@session.round}
-        level={@session.pause().level}
-        answer={@session.answer()}
-        can_pick={@session.phase == :asking}
-        on.pick={game.pick(value)}
-      />
-    </g>
+    if @session.phase != :waiting { <CrowdAhead/> }
   </svg>
 }
 
@@ -78,6 +69,19 @@ view CrowdBehind() {
       level={@answer?.pause.level else :lane}
       answer={@answer}
       can_pick={false}
+    />
+  </g>
+}
+
+view CrowdAhead() {
+  <g transform="translate({@ahead} 0)">
+    <Crowd
+      key={game.session.round}
+      round={game.session.round}
+      level={game.session.pause().level}
+      answer={game.session.answer()}
+      can_pick={game.session.phase == :asking}
+      on.pick={game.pick(value)}
     />
   </g>
 }
