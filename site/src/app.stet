@@ -1,4 +1,6 @@
+import widgets/dialog
 import widgets/shortcuts { Command }
+import widgets/tooltips
 import ./game
 import ./views/masthead { Masthead }
 import ./views/mayor
@@ -36,5 +38,7 @@ view Page() {
         <Panel/>
       </div>
     }
+    <dialog.ConfirmDialog/>
+    <tooltips.Tooltips/>
   </main>
 }

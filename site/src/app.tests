@@ -81,3 +81,8 @@ test "a whole round fits on the screen" {
     expect box.y >= 0.0 and box.height >= 44.0 and box.y + box.height <= F64(height)
   }
 }
+
+test "random clicks, keys and reloads break nothing" {
+  set_time_limit(120s)
+  open_parade().run_random_steps(80)
+}

@@ -2,9 +2,12 @@
 import ./model/march
 import ./model/pose { Pose }
 import ./rules/parade { pauses_per_head }
+import ./rules/pull
 import ./rules/session { Session }
+import ./saved
 
-pub var session = new_session()
+pub var session =
+  saved.last_place().map(place => Session.resume(place.seed, place.picks)) else new_session()
 
 // How long the mayor has been on the move, which sets where he is in his swaying.
 var sway_seconds = 0.35
@@ -35,7 +38,14 @@ pub live pose = match @session.phase {
 
 fn new_session() -> Session { Session(Random.below(1 << 48)) }
 
-pub fn start_over() { @session = new_session() }
+fn save() {
+  saved.keep_place(saved.Bookmark { seed: @session.seed, picks: @session.picks() })
+}
+
+pub fn start_over() {
+  @session = new_session()
+  save()
+}
 
 pub fn start() {
   if @session.phase != :waiting { return }
@@ -44,7 +54,13 @@ pub fn start() {
   set_off()
 }
 
-pub fn pick(place: Int) { _ = @session.pick(place) }
+pub fn pick(place: Int) {
+  if not @session.pick(place) { return }
+  save()
+  if @session.is_complete() {
+    saved.add_score(@session.seed, pull.measure(@session.answers).percent())
+  }
+}
 
 pub fn try_turn(degrees: Int) { @tried_turn = degrees }
 

@@ -11,6 +11,7 @@ pub data Answer { pause: Pause, picked: Int } where pause.level.has_place(picked
 pub fn Answer.is_right(self) -> Bool { @picked == @pause.watched }
 
 pub type Session {
+  pub readonly seed: Int,
   pub readonly parade: Parade,
   pub readonly answers: List<Answer> = [],
   pub readonly phase: Phase = :waiting,
@@ -23,11 +24,27 @@ pub type Session {
   // No round can be skipped.
   claim if @phase == :finished { @answers.size == pause_count }
 
-pub fn Session.new(seed: Int) -> Session { Session { parade: Parade(seed) } }
+pub fn Session.new(seed: Int) -> Session { Session { seed, parade: Parade(seed) } }
+
+// Plays saved picks again by the ordinary rules, and stops at any that those refuse.
+pub fn Session.resume(seed: Int, picks: [Int]) -> Session {
+  var session = Session(seed)
+  for place in picks {
+    session.start()
+    session.move_on()
+    session.halt()
+    if not session.pick(place) { break }
+  }
+
+  if session.is_complete() { session.move_on() }
+  session
+}
 
 pub fn Session.pause(self) -> Pause { @parade.pauses[@round] }
 pub fn Session.head(self) -> Head { @parade.head_at(@round) }
 pub fn Session.is_last_round(self) -> Bool { @round == pause_count - 1 }
+pub fn Session.is_complete(self) -> Bool { @answers.size == pause_count }
+pub fn Session.picks(self) -> List<Int> { @answers.map(answer => answer.picked) }
 pub fn Session.score(self) -> Int { @answers.count(answer => answer.is_right()) }
 
 // This round's answer, once it has been given.

@@ -32,3 +32,11 @@ test "a parade ends after 24 rounds, with a point for each right pick" (seed: In
 
   expect session.phase == :finished and session.score() == 10
 }
+
+test "a session resumes at its last good pick" {
+  session = Session.resume(7, [4, 0, 5, 1])
+  expect session.picks() == [4, 0] and session.round == 2 and session.phase == :asking
+  expect Session.resume(7, [4, 0]).phase == :revealed
+  expect Session.resume(7, []) == Session(7)
+  expect Session.resume(7, List.filled(each(24, 30), 2)).phase == :finished
+}

@@ -1,4 +1,6 @@
 // The title, and how far the parade has come.
+import icons { Icon }
+import widgets/dialog
 import ../game
 import ../rules/levels { Level }
 import ../rules/parade { pause_count }
@@ -7,8 +9,28 @@ import ../rules/pull
 pub view Masthead() {
   <header class="masthead">
     <h1>"Who Is the Mayor Watching?"</h1>
-    if game.session.phase is :marching | :asking | :revealed { <Progress/> }
+    if game.session.phase is :marching | :asking | :revealed {
+      <Progress/>
+      <button
+        class="ghost icon"
+        aria-label="Start over"
+        data-tip="Start over"
+        on.click={await leave()}
+      >
+        <Icon name={icons.rotate_ccw}/>
+      </button>
+    }
   </header>
+}
+
+fn leave() {
+  is_sure = await dialog.confirm(
+    "Start over?",
+    detail: "Your picks so far won’t be charted.",
+    accept: "Leave this parade",
+    decline: "Keep going",
+  )
+  if is_sure { game.start_over() }
 }
 
 view Progress() {

@@ -2,6 +2,7 @@
 import ../game
 import ../rules/parade { pause_count }
 import ../rules/pull
+import ../saved
 import ./chart { Chart }
 import ./gallery { Gallery }
 import ./logbook { Logbook }
@@ -9,6 +10,7 @@ import ./words
 
 pub view Results() {
   live fit = pull.measure(game.session.answers)
+  live earlier = saved.other_pulls(game.session.seed).map(percent => "{percent}%").join(", ")
 
   <article class="results">
     <section class="summary" tabindex="-1" aria-label="Your result" autofocus>
@@ -24,6 +26,9 @@ pub view Results() {
         "they seemed to look two ways. Your parade played the same trick. Each look came twice, "
         "with the head turned once left and once right."
       </p>
+      if not @earlier.is_empty() {
+        <p class="earlier">"Your other parades, latest first: {@earlier}"</p>
+      }
       <button class="primary big" on.click={game.start_over()}>"Another parade"</button>
     </section>
     <Chart answers={game.session.answers} fit={@fit}/>

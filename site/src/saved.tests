@@ -1,0 +1,70 @@
+import test_tabs { BrowserTab, css, open_tab }
+import ./player { march_on, open_parade, pick, wait_for_pause, watched_number }
+
+with test_tabs
+
+test "a reload comes back to the same parade, and gives no second try" {
+  tab = open_parade()
+  pick(tab, watched_number(tab))
+  march_on(tab)
+  number = watched_number(tab)
+  pick(tab, number % 5 + 1)
+  before = tab.screen()
+  tab.reload()
+  tab.press("{number}")
+  expect tab.screen() == before and tab.is_visible("Pause 2 of 24 · 1 right")
+}
+
+test "starting over asks first, even in the middle of a march" {
+  tab = open_parade()
+  pick(tab, 1)
+  tab.click("March on")
+  tab.click("Start over")
+  tab.click("Keep going")
+  expect tab.count(css(".flags [class*=lean]")) == 1
+  tab.click("Start over")
+  tab.click("Leave this parade")
+  tab.reload()
+  tab.click("Start the parade")
+  wait_for_pause(tab)
+  expect tab.is_visible("Pause 1 of 24 · 0 right")
+}
+
+// Skips to the last round and plays it. Returns the pull that's shown.
+fn finish_parade(tab: BrowserTab, seed: Int) -> Text {
+  tab.store(:session, "parade", json.encode(Bookmark {
+    seed,
+    picks: List.filled_by(23, i => i % 5),
+  }))
+
+  tab.reload()
+  march_on(tab)
+  pick(tab, 1)
+  tab.press("2")
+  tab.click("See your chart")
+  tab.texts(css(".figure strong"))[0]
+}
+
+test "the result lists each earlier parade once, with the latest first" {
+  set_time_limit(120s)
+  tab = open_parade()
+  first = finish_parade(tab, 1)
+  tab.reload()
+  expect tab.texts(css(".figure strong")) == [first] and tab.count(css(".earlier")) == 0
+  second = finish_parade(tab, 2)
+  _ = finish_parade(tab, 3)
+  expect first != second
+  expect tab.texts(css(".earlier")) == ["Your other parades, latest first: {second}, {first}"]
+}
+
+test "the game can be played if its storage is damaged or full" {
+  tab = open_tab("/")
+  tab.set_frame_rate(2)
+  tab.store(:session, "parade", "[oops")
+  tab.set_storage_full(true)
+  tab.reload()
+  tab.click("Start the parade")
+  wait_for_pause(tab)
+  pick(tab, watched_number(tab))
+  expect tab.is_visible("Pause 1 of 24 · 1 right")
+}
