@@ -86,3 +86,12 @@ test "random clicks, keys and reloads break nothing" {
   set_time_limit(120s)
   open_parade().run_random_steps(80)
 }
+
+test "the band is off until it's asked for, and a round can be played with it on" {
+  tab = open_parade()
+  expect tab.attribute("Band", "aria-pressed") == "false"
+  tab.click("Band")
+  expect tab.attribute("Band", "aria-pressed") == "true"
+  pick(tab, 1)
+  march_on(tab)
+}

@@ -1,4 +1,5 @@
 // The game's state, and all that can change it.
+import ./band
 import ./model/march
 import ./model/pose { Pose }
 import ./rules/parade { pauses_per_head }
@@ -56,6 +57,7 @@ pub fn start() {
 
 pub fn pick(place: Int) {
   if not @session.pick(place) { return }
+  band.play(if place == @session.pause().watched { :fanfare } else { :groan })
   save()
   if @session.is_complete() {
     saved.add_score(@session.seed, pull.measure(@session.answers).percent())
@@ -75,6 +77,7 @@ fn set_off() {
   @progress = 0.0
   @tried_turn = none
   if prefers_stillness() { @session.halt() }
+  band.play(:march)
 }
 
 fn prefers_stillness() -> Bool { Window.matches_media("(prefers-reduced-motion: reduce)") }

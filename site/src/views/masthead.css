@@ -1,7 +1,7 @@
 .masthead { display: flex; flex-wrap: wrap; align-items: center; gap: 0 0.5rem; min-height: 4rem; padding: 0.5rem 0.25rem; color: var(--paper) }
 h1 { flex: 1; color: inherit; font-size: clamp(1.1rem, 2.4vw, 1.9rem); white-space: nowrap }
 button { color: inherit }
-button:hover { background: #fff2 }
+button:is(:hover, [aria-pressed="true"]) { background: #fff2 }
 
 .progress { width: 27rem; font-size: 0.8rem }
 .progress p { display: flex; justify-content: space-between; gap: 0.5rem }
