@@ -62,3 +62,10 @@ test "turning his head by hand moves his nose and not his gaze, and doesn't carr
   pick(tab, 1)
   expect nose_bearing(tab).abs() >= 10 and tab.value(slider) == "{nose_bearing(tab)}"
 }
+
+test "a spectator can be picked on the plan too" {
+  tab = open_parade()
+  tab.click(css(".marker", text: "4"))
+  tab.click(css(".marker", text: "2"))
+  expect tab.texts(css(".spectator.picked")) == ["4"]
+}

@@ -1,5 +1,5 @@
 .overhead { display: flex; flex: 1; flex-direction: column; gap: 0.3rem; min-height: 9rem }
-svg { flex: 1 1 0; width: 100%; min-height: var(--plan-height, 0); border-radius: 0.75rem; background: #f3e8d3 }
+svg { flex: 1 1 0; width: 100%; min-height: var(--plan-height, 0); border-radius: 0.75rem; background: #f3e8d3; user-select: none }
 .sidewalk { fill: #e2d1b8 }
 text { fill: var(--ink); font-size: 60px; font-weight: 800; text-anchor: middle }
 
@@ -7,6 +7,7 @@ text { fill: var(--ink); font-size: 60px; font-weight: 800; text-anchor: middle 
 .question { fill: #b9a586; font-size: 230px }
 .hint { fill: #6f6050; font-size: 62px; font-weight: 400 }
 
+.mystery ~ .marker { cursor: pointer }
 .marker circle { fill: #fffdf6; stroke: var(--ink); stroke-width: 5 }
 .chosen circle { fill: var(--pick) }
 .chosen text { fill: white }

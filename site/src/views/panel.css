@@ -12,7 +12,8 @@ label { gap: 0.2rem; margin: 0; font-size: 0.9rem }
 @media (width < 56rem) or (height < 36rem) {
   .panel { display: grid; grid-template: 1fr auto auto / minmax(0, 1fr) minmax(0, 1fr); gap: 0.4rem 0.75rem; padding: 0.75rem; font-size: 0.9rem; line-height: 1.35 }
   .panel :global(.overhead) { grid-area: 1 / 2 / 4 }
-  .panel.welcome { grid-template-columns: minmax(0, 1fr) }
+  .panel.welcome { grid-template-columns: minmax(0, 1fr); font-size: 1rem }
+  .welcome h2 { font-size: 1.5rem }
   .welcome :global(.overhead) { display: none }
   h2 { font-size: 1.2rem }
   label { font-size: 0.8rem }
