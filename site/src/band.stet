@@ -7,9 +7,9 @@ type Chord = List<Int>
 pub type Tune = march | fanfare | groan
 
 table score(tune: Tune) -> List<Chord> {
-  :march => [[48, 67], [60, 64], [43, 72], [60, 64], [50, 71], [59, 69], [43, 67], [59, 65], [48, 64]]
+  :march   => [[48, 67], [60, 64], [43, 72], [60, 64], [50, 71], [59, 69], [43, 67], [59, 65], [48, 64]]
   :fanfare => [[67], [72], [72, 76, 79]]
-  :groan => [[55], [54], [53]]
+  :groan   => [[55], [54], [53]]
 }
 
 const beat_seconds = 0.22
@@ -29,7 +29,9 @@ pub fn play(tune: Tune) {
   if @audio is none and window.supports("AudioContext") { @audio = AudioContext() }
   context = @audio else return
   for beat, chord in score(tune) {
-    for pitch in chord { toot(context, pitch, context.current_time + F64(beat) * beat_seconds) }
+    for pitch in chord {
+      toot(context, pitch, context.current_time + F64(beat) * beat_seconds)
+    }
   }
 }
 

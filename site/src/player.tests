@@ -68,8 +68,15 @@ pub fn nose_bearing(tab: BrowserTab) -> Int {
   x.atan2(z).to_degrees().round().to_int_clamped()
 }
 
+// The outlines of a drawn head's socket, pupil and nose, to compare with another drawing's.
+pub fn face_in(tab: BrowserTab, picture: Str) -> Text {
+  [".near-eye .paint-white", ".near-eye .pupil", ".near-eye ~ .paint-nose"]
+    .map(part => tab.attribute(css("{picture} {part}"), "points") else panic("no {part}"))
+    .join(";")
+}
+
 // What the player noted down in one round. Spectators go by their numbers, and the rest is degrees.
-pub data Note { watched: Int, picked: Int, turn: Int, miss: Int, explanation: Text }
+pub data Note { watched: Int, picked: Int, turn: Int, miss: Int, explanation: Text, face: Text }
 
 // Plays through to the chart. `slip` is given the side that the nose is on, as -1 or 1, and says
 // how many places to the right of the watched spectator to pick, as far as the crowd goes.
@@ -79,6 +86,7 @@ pub fn play_parade(tab: BrowserTab, slip: fn(Int) -> Int) -> List<Note> {
     (crowd, gap) = [(5, 12), (7, 8), (9, 6)][round / 8]
     expect tab.is_visible("Pick one of the {crowd} spectators. They stand {gap}° apart.")
     expect tab.count(css(".spectator")) == crowd
+    expect tab.has_text(css(".progress"), "Level {round / 8 + 1} of 3")
     watched = watched_number(tab)
     picked = (watched + slip(if nose_offset(tab) < 0.0 { -1 } else { 1 })).clamp(1, crowd)
     pick(tab, picked)
@@ -88,6 +96,7 @@ pub fn play_parade(tab: BrowserTab, slip: fn(Int) -> Int) -> List<Note> {
       turn: nose_bearing(tab),
       miss: (picked - watched) * gap,
       explanation: tab.texts(css(".news p"))[0],
+      face: face_in(tab, ".stage"),
     })
 
     if round < 23 { march_on(tab) }

@@ -1,6 +1,6 @@
 import test_tabs { css }
 import ./player {
-  Note, march_on, numbers, open_parade, pick, play_parade, wait_for_pause, watched_number,
+  Note, face_in, march_on, numbers, open_parade, pick, play_parade, wait_for_pause, watched_number,
 }
 
 with test_tabs
@@ -87,13 +87,19 @@ test "the gallery and the table go back over each head and each pause" {
   expect tab.texts(css(".gallery b")) == found.map(count => "{count} of 4 found")
   parts = tab.texts(css(".gallery small")).join(",").replace(" and ", ",").replace(", ", ",")
   expect Set.of(parts.split(',').list()).size == 18
+  for i in 0..6 {
+    expect face_in(tab, ".gallery li:nth-child({i + 1})") == notes[i * 4].face
+  }
 
   expect tab.texts(css("tbody tr > :nth-child(3)")) == notes.map(note => sided(note.turn))
   expect tab.texts(css("tbody tr > :nth-child(4)")) == notes.map(note => sided(note.miss))
+  names = tab.texts(css(".gallery h4"))
+  expect tab.texts(css("tbody tr > :nth-child(2)")) == List.filled_by(24, round => names[round / 4])
   tab.click("Your miss")
   tab.click("Replay 18")
   expect tab.texts(css("dialog .explanation")) == [notes[17].explanation]
   expect tab.texts(css("dialog .seen")) == ["{notes[17].watched}"]
+  expect face_in(tab, "dialog") == notes[17].face
   tab.press("escape")
   expect tab.count(css("dialog")) == 0
 }

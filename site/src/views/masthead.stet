@@ -21,7 +21,13 @@ pub view Masthead() {
         <Icon name={icons.rotate_ccw}/>
       </button>
     }
-    <button class="ghost icon" aria-label="Band" aria-pressed={band.is_playing} data-tip={if band.is_playing { "Hush the band" } else { "Strike up the band" }} on.click={band.toggle()}>
+    <button
+      class="ghost icon"
+      aria-label="Band"
+      aria-pressed={band.is_playing}
+      data-tip={if band.is_playing { "Hush the band" } else { "Strike up the band" }}
+      on.click={band.toggle()}
+    >
       <Icon name={if band.is_playing { icons.volume_2 } else { icons.volume_x }}/>
     </button>
   </header>

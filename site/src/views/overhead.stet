@@ -21,7 +21,13 @@ pub view Replay(round: Int, answer: Answer, head: Head, pose: Pose) {
 
 // The plan with the mayor covered up, for while the player is still choosing.
 pub view Mystery(round: Int, level: Level, on.pick: Int) {
-  <Plan round={round} level={level} answer={none} label="The crowd from above" on.pick={on.pick(value)}>
+  <Plan
+    round={round}
+    level={level}
+    answer={none}
+    label="The crowd from above"
+    on.pick={on.pick(value)}
+  >
     <circle class="mystery" r="205"/>
     <text class="question" y="80">"?"</text>
     <text class="hint" y="560">"His sight lines will show"</text>
@@ -29,7 +35,14 @@ pub view Mystery(round: Int, level: Level, on.pick: Int) {
   </Plan>
 }
 
-pub view Plan(round: Int, level: Level, answer: Answer?, label: Str, children: view(), on.pick: Int) {
+pub view Plan(
+  round: Int,
+  level: Level,
+  answer: Answer?,
+  label: Str,
+  children: view(),
+  on.pick: Int,
+) {
   <figure class="overhead">
     <svg viewBox="-540 -260 1080 1350" role="img" aria-label={label}>
       <rect class="sidewalk" x="-3000" y={curb_z - 90.0} width="6000" height="1000"/>

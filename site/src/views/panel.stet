@@ -24,7 +24,11 @@ pub view Panel() {
     } else if game.session.answer() is some(answer) {
       <Review answer={answer}/>
     } else {
-      <overhead.Mystery round={game.session.round} level={game.session.pause().level} on.pick={game.pick(value)}/>
+      <overhead.Mystery
+        round={game.session.round}
+        level={game.session.pause().level}
+        on.pick={game.pick(value)}
+      />
     }
   </aside>
 }
