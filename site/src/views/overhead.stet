@@ -48,7 +48,9 @@ pub view Plan(
       <rect class="sidewalk" x="-3000" y={curb_z - 90.0} width="6000" height="1000"/>
       children()
       for spectator in crowd_at(round, level) {
+        // The keyboard and screen readers pick from the crowd in the street, and not from here.
         <g
+          role="presentation"
           class="marker"
           class.seen={answer?.pause.watched == spectator.place}
           class.chosen={answer?.picked == spectator.place}
