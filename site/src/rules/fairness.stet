@@ -39,8 +39,11 @@ proof fn twins_are_as_common(answers: [Answer], answer: Answer) {
   claim answers.count(other => other == answer) == answers.count(other => other == twin(answer))
 
   if answers.has(answer) or answers.has(twin(answer)) {
+    // This pause always got this pick, so counting the answer is counting the pause.
     prove answers.count(other => other == answer)
       == answers.count(other => other.pause == answer.pause)
+
+    // The twin pause got that same pick every time too.
     prove answers.count(other => other == twin(answer))
       == answers.count(other => other.pause == answer.pause.twin())
   }
