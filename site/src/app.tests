@@ -95,3 +95,20 @@ test "the band is off until it's asked for, and a round can be played with it on
   pick(tab, 1)
   march_on(tab)
 }
+
+test "after four pauses a new mayor is announced, and he's the one who arrives" {
+  tab = open_parade()
+  var announcements = List<List<Text>>()
+  for _ in 0..4 {
+    pick(tab, 1)
+    tab.click("March on")
+    announcements.push(tab.texts(css(".news > *")))
+    wait_for_pause(tab)
+  }
+
+  (same, new) = (announcements[2], announcements[3])
+  expect same[0] == "On he nods…" and same == announcements[0] and new[1] != same[1]
+  name = new[0].strip_prefix("Here’s Mayor ") else panic("nobody was announced")
+  expect tab.count(css(".stage .painted")) == 1
+  expect tab.count(css(".stage .mayor-{name.lower_ascii()}")) == 1
+}

@@ -79,6 +79,11 @@ fn sided(degrees: Int) -> Text {
   if degrees < 0 { "{-degrees}° left" } else if degrees > 0 { "{degrees}° right" } else { "0°" }
 }
 
+fn result_of(note: Note) -> Text {
+  if note.miss == 0 { return "Spot on" }
+  if note.miss * note.turn > 0 { "Pulled with the nose" } else { "Pushed against it" }
+}
+
 test "the gallery and the table go back over each head and each pause" {
   set_time_limit(120s)
   tab = open_parade()
@@ -93,6 +98,7 @@ test "the gallery and the table go back over each head and each pause" {
 
   expect tab.texts(css("tbody tr > :nth-child(3)")) == notes.map(note => sided(note.turn))
   expect tab.texts(css("tbody tr > :nth-child(4)")) == notes.map(note => sided(note.miss))
+  expect tab.texts(css("tbody tr > :nth-child(5)")) == notes.map(result_of)
   names = tab.texts(css(".gallery h4"))
   expect tab.texts(css("tbody tr > :nth-child(2)")) == List.filled_by(24, round => names[round / 4])
   tab.click("Your miss")
