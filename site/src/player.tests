@@ -1,5 +1,6 @@
 // A player for page tests, who knows nothing but what's drawn.
 import test_tabs { BrowserTab, becomes_true, css, open_tab }
+import ./model/outline { Outline, Point }
 
 pub fn open_parade() -> BrowserTab {
   tab = open_tab("/")
@@ -27,15 +28,14 @@ pub fn numbers(tab: BrowserTab, selector: Str, attribute: Str) -> List<F64> {
   spaced.split(' ').list().filter_map(word => word.to_float())
 }
 
-pub fn middle(tab: BrowserTab, polygon: Str) -> (F64, F64) {
+pub fn corners(tab: BrowserTab, polygon: Str) -> Outline {
   all = numbers(tab, polygon, "points")
-  var x = 0.0, y = 0.0
-  for i in 0..all.size by 2 {
-    x += all[i]
-    y += all[i + 1]
-  }
+  List.filled_by(all.size / 2, i => Point { x: all[2 * i], y: all[2 * i + 1] })
+}
 
-  (x / F64(all.size / 2), y / F64(all.size / 2))
+pub fn middle(tab: BrowserTab, polygon: Str) -> (F64, F64) {
+  all = corners(tab, polygon)
+  (all.sum(corner => corner.x) / F64(all.size), all.sum(corner => corner.y) / F64(all.size))
 }
 
 pub fn spectator_at(tab: BrowserTab, number: Int) -> List<F64> {
