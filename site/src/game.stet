@@ -7,8 +7,7 @@ import ./rules/pull
 import ./rules/session { Session }
 import ./saved
 
-pub var session =
-  saved.last_place().map(place => Session.resume(place.seed, place.picks)) else new_session()
+pub var session = saved.last_place() else new_session()
 
 // How long the mayor has been on the move, which sets where he is in his swaying.
 var sway_seconds = 0.35
@@ -39,9 +38,7 @@ pub live pose = match @session.phase {
 
 fn new_session() -> Session { Session(Random.below(1 << 48)) }
 
-fn save() {
-  saved.keep_place(saved.Bookmark { seed: @session.seed, picks: @session.picks() })
-}
+fn save() { saved.keep_place(@session) }
 
 pub fn start_over() {
   @session = new_session()
@@ -77,6 +74,7 @@ fn set_off() {
   @progress = 0.0
   @tried_turn = none
   if prefers_stillness() { @session.halt() }
+  save()
   band.play(:march)
 }
 

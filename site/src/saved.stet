@@ -1,10 +1,8 @@
 // What the browser remembers.
 import json { Json }
 import storage
-
-// A seed and the picks so far are enough to rebuild a session.
-pub data Bookmark { seed: Int, picks: List<Int> }
-pub Bookmark is Json
+import ./rules/bookmark { Bookmark }
+import ./rules/session { Session }
 
 data Score { seed: Int, percent: Int }
 Score is Json
@@ -12,13 +10,13 @@ Score is Json
 const scores_kept = 6
 
 // Each tab has a parade of its own, and they all share the scores.
-live bookmark =
+live place =
   storage.slot("parade", Bookmark { seed: 0, picks: [] }, area: :session, shows_notice: false)
 
 live scores = storage.slot("scores", List<Score>(), shows_notice: false)
 
-pub fn last_place() -> Bookmark? { @bookmark.found }
-pub fn keep_place(place: Bookmark) { @bookmark.set(place) }
+pub fn last_place() -> Session? { @place.found.map(found => found.open()) }
+pub fn keep_place(session: Session) { @place.set(Bookmark.at(session)) }
 
 pub fn add_score(seed: Int, percent: Int) {
   @scores.change(it => {

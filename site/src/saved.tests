@@ -1,5 +1,5 @@
 import test_tabs { BrowserTab, css, open_tab }
-import ./player { march_on, open_parade, pick, wait_for_pause, watched_number }
+import ./player { face_in, march_on, open_parade, pick, wait_for_pause, watched_number }
 
 with test_tabs
 
@@ -67,4 +67,42 @@ test "the game can be played if its storage is damaged or full" {
   wait_for_pause(tab)
   pick(tab, watched_number(tab))
   expect tab.is_visible("Pause 1 of 24 · 1 right")
+}
+
+test "a reload at a pause comes back to that pause, still waiting for the pick" {
+  tab = open_parade()
+  for round in 1..=3 {
+    before = (tab.screen(), face_in(tab, ".stage"))
+    tab.reload()
+    expect (tab.screen(), face_in(tab, ".stage")) == before
+    pick(tab, watched_number(tab))
+    expect tab.is_visible("Pause {round} of 24 · {round} right")
+    march_on(tab)
+  }
+}
+
+test "a reload during a march goes to the pause that he was marching to" {
+  tab = open_tab("/")
+  for round, button in ["Start the parade", "March on"] {
+    tab.click(button)
+    expect not tab.is_visible("Who is he watching?")
+    tab.reload()
+    expect tab.is_visible("Who is he watching?")
+    tab.press("{watched_number(tab)}")
+    expect tab.is_visible("Pause {round + 1} of 24 · {round + 1} right")
+  }
+}
+
+test "a reload keeps the last replay, and then the chart" {
+  tab = open_tab("/")
+  tab.set_frame_rate(2)
+  tab.store(:session, "parade", json.encode(Bookmark { seed: 1, picks: List.filled(23, 2) }))
+  tab.reload()
+  march_on(tab)
+  pick(tab, 1)
+  tab.reload()
+  tab.click("See your chart")
+  before = tab.screen()
+  tab.reload()
+  expect tab.screen() == before and tab.count(css(".chart")) == 1
 }

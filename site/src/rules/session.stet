@@ -27,18 +27,26 @@ pub type Session {
 pub fn Session.new(seed: Int) -> Session { Session { seed, parade: Parade(seed) } }
 
 // Plays saved picks again by the ordinary rules, and stops at any that those refuse.
-pub fn Session.resume(seed: Int, picks: [Int]) -> Session {
+pub fn Session.resume(seed: Int, picks: [Int], has_moved_on: Bool) -> Session {
   var session = Session(seed)
   for place in picks {
-    session.start()
-    session.move_on()
-    session.halt()
-    if not session.pick(place) { break }
+    session.skip_march()
+    if not session.pick(place) { return session }
   }
 
-  if session.is_complete() { session.move_on() }
+  if has_moved_on { session.skip_march() }
   session
 }
+
+// Goes straight from the welcome or a replay to the next pause, or else to the chart.
+fn Session.skip_march(edit self) {
+  @start()
+  @move_on()
+  @halt()
+}
+
+// Whether the player has left the latest pick's replay, or the welcome if there's been no pick.
+pub fn Session.has_moved_on(self) -> Bool { @phase is not :waiting | :revealed }
 
 pub fn Session.pause(self) -> Pause { @parade.pauses[@round] }
 pub fn Session.head(self) -> Head { @parade.head_at(@round) }

@@ -34,9 +34,9 @@ test "a parade ends after 24 rounds, with a point for each right pick" (seed: In
 }
 
 test "a session resumes at its last good pick" {
-  session = Session.resume(7, [4, 0, 5, 1])
+  session = Session.resume(7, [4, 0, 5, 1], each(false, true))
   expect session.picks() == [4, 0] and session.round == 2 and session.phase == :asking
-  expect Session.resume(7, [4, 0]).phase == :revealed
-  expect Session.resume(7, []) == Session(7)
-  expect Session.resume(7, List.filled(each(24, 30), 2)).phase == :finished
+  expect Session.resume(7, [4, 0], false).phase == :revealed
+  expect Session.resume(7, [], false) == Session(7)
+  expect Session.resume(7, List.filled(each(24, 30), 2), true).phase == :finished
 }
