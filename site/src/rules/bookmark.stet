@@ -15,6 +15,18 @@ pub fn Bookmark.open(self) -> Session {
   Session.resume(@seed, @picks, @has_moved_on else (@picks.size >= pause_count))
 }
 
+// Any session comes back just as it was, except that a march comes back at its end.
+pub proof fn a_reload_keeps_the_place(session: Session) {
+  spec resumed = Bookmark.at(session).open()
+  claim resumed.seed == session.seed and resumed.parade == session.parade
+  claim resumed.answers == session.answers and resumed.round == session.round
+  claim resumed.phase == if session.phase == :marching { :asking } else { session.phase }
+}
+
+pub proof fn a_bookmark_reads_back(bookmark: Bookmark) {
+  claim json.try_decode<Bookmark>(json.encode(bookmark)) == bookmark
+}
+
 test "a bookmark from the first version opens at its last replay, or at the chart" {
   expect json.decode<Bookmark>(`{"seed":7,"picks":[]}`).open().phase == :waiting
   expect json.decode<Bookmark>(`{"seed":7,"picks":[4,0]}`).open().phase == :revealed

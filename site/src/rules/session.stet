@@ -18,6 +18,9 @@ pub type Session {
   pub readonly round: Int = 0,
 }
   claim 0 <= @round < pause_count
+  claim if @phase == :waiting { @round == 0 }
+  // The seed is enough to deal the same parade again.
+  claim @parade == Parade(@seed)
   // Each round that's been played has just one answer, which is to that round's pause.
   claim @answers.size == if @phase is :revealed | :finished { @round + 1 } else { @round }
   claim every i in 0..@answers.size { @answers[i].pause == @parade.pauses[i] }
@@ -26,10 +29,30 @@ pub type Session {
 
 pub fn Session.new(seed: Int) -> Session { Session { seed, parade: Parade(seed) } }
 
+pub spec fn could_be_played(picks: [Int], parade: Parade) -> Bool {
+  picks.size <= pause_count and every i, place in picks { parade.pauses[i].level.has_place(place) }
+}
+
 // Plays saved picks again by the ordinary rules, and stops at any that those refuse.
 pub fn Session.resume(seed: Int, picks: [Int], has_moved_on: Bool) -> Session {
+  claim result.seed == seed
+
+  // Whatever was saved, no pick is made up.
+  claim result.answers.size <= picks.size
+  claim every i, answer in result.answers { answer.picked == picks[i] }
+
+  // If the picks could have been played, none is lost.
+  claim if could_be_played(picks, Parade(seed)) {
+    result.answers.size == picks.size and result.has_moved_on() == has_moved_on
+  }
+
+  claim result.phase != :marching
+
   var session = Session(seed)
-  for place in picks {
+  for round, place in picks {
+    invariant session.seed == seed and session.answers.size == round and not session.has_moved_on()
+    invariant every i, answer in session.answers { answer.picked == picks[i] }
+
     session.skip_march()
     if not session.pick(place) { return session }
   }
@@ -40,6 +63,9 @@ pub fn Session.resume(seed: Int, picks: [Int], has_moved_on: Bool) -> Session {
 
 // Goes straight from the welcome or a replay to the next pause, or else to the chart.
 fn Session.skip_march(edit self) {
+  claim @seed == old @seed and identical(@answers, old @answers)
+  claim @phase == if @is_complete() { :finished } else { :asking }
+
   @start()
   @move_on()
   @halt()
@@ -73,6 +99,7 @@ pub fn Session.pick(edit self, place: Int) -> Bool {
     @answers == old @answers + [Answer { pause: old @pause(), picked: place }]
   }
 
+  claim @seed == old @seed and if result { @phase == :revealed }
   claim if not result { identical(self, old self) }
 
   if @phase != :asking or not @pause().level.has_place(place) { return false }
@@ -82,7 +109,7 @@ pub fn Session.pick(edit self, place: Int) -> Bool {
 }
 
 pub fn Session.move_on(edit self) {
-  claim identical(@answers, old @answers)
+  claim @seed == old @seed and identical(@answers, old @answers)
 
   if @phase != :revealed { return }
   if @is_last_round() {
