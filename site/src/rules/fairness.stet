@@ -1,6 +1,6 @@
 // Proves that the measure can't blame the nose for a habit that has nothing to do with it.
 import ./pauses { Pause, is_paired }
-import ./pull { drag }
+import ./pull { drag, is_whole_parade, measure }
 import ./session { Answer, Session }
 
 // The player picked the same person for the same look, however the head was turned.
@@ -14,7 +14,24 @@ pub spec fn ignores_the_head(answers: [Answer]) -> Bool {
   }
 }
 
-// However wrong such a player's picks are, they add up to no pull at all.
+// However wrong such a player's picks are, their pull is 0%, and the verdict finds no lean.
+pub proof fn ignoring_the_head_scores_zero(session: Session) {
+  require session.phase == :finished, ignores_the_head(session.answers)
+  claim is_whole_parade(session.answers)
+  claim measure(session.answers).percent() == 0
+  claim measure(session.answers).verdict() is :unmoved | :unclear
+
+  a_complete_session_can_be_measured(session)
+  ignoring_the_head_gives_no_pull(session)
+}
+
+pub proof fn a_complete_session_can_be_measured(session: Session) {
+  require session.is_complete()
+  claim is_whole_parade(session.answers)
+
+  prove session.answers.map(answer => answer.pause) == session.parade.pauses
+}
+
 pub proof fn ignoring_the_head_gives_no_pull(session: Session) {
   require session.phase == :finished, ignores_the_head(session.answers)
   claim session.answers.sum(drag) == 0

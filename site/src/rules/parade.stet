@@ -15,6 +15,9 @@ pub type Parade { pub readonly heads: List<Head>, pub readonly pauses: List<Paus
   claim @pauses.count(pause => pause.turn > 0) == pause_count / 2
   // Each pause comes as often as its twin.
   claim is_paired(@pauses)
+  // The turns cancel out, and are as large in every parade, so that pulls can be compared.
+  claim @pauses.sum(pause => pause.turn) == 0
+  claim @pauses.sum(pause => pause.turn * pause.turn) == 8100
 
 pub fn Parade.new(seed: Int) -> Parade {
   var rng = random.new(seed)

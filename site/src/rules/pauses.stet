@@ -41,12 +41,16 @@ pub fn deal(level: Level, edit rng: Rng) -> List<Pause> {
   claim result.count(pause => pause.turn < 0) == 4
   claim result.count(pause => pause.turn > 0) == 4
   claim is_paired(result)
+  claim result.sum(pause => pause.turn) == 0
+  claim result.sum(pause => pause.turn * pause.turn) == 2700
 
   var pauses = List<Pause>()
   for pair in 0..4 {
     invariant pauses.count(pause => pause.turn < 0) == pair
     invariant pauses.count(pause => pause.turn > 0) == pair
     invariant is_paired(pauses)
+    invariant pauses.sum(pause => pause.turn) == 0
+    invariant pauses.sum(pause => pause.turn * pause.turn) == [0, 200, 650, 1450, 2700][pair]
 
     pause = Pause { level, watched: rng.below(level.crowd_size), turn: 10 + 5 * pair }
     pauses.push(pause)

@@ -6,6 +6,8 @@ import ./session { Answer }
 pub fn miss(answer: Answer) -> Int {
   claim (result == 0) == answer.is_right()
   claim (result > 0) == (answer.picked > answer.pause.watched)
+  claim result == (answer.picked - answer.pause.watched) * answer.pause.level.least_gap
+  claim -48 <= result <= 48
 
   answer.pause.level.bearing(answer.picked) - answer.pause.gaze()
 }
@@ -26,6 +28,7 @@ pub fn lean(answer: Answer) -> Lean {
 pub fn drag(answer: Answer) -> Int {
   claim (result > 0) == (lean(answer) == :toward)
   claim (result < 0) == (lean(answer) == :away)
+  claim -1200 <= result <= 1200
 
   answer.pause.turn * miss(answer)
 }
@@ -42,20 +45,62 @@ pub data Pull {
 // Student's t for 95% confidence, with the 22 degrees of freedom that a whole parade leaves.
 const critical_t = 2.074
 
-// This takes a whole parade's answers. Its turns add up to zero, which makes the sums simple.
-pub fn measure(answers: [Answer]) -> Pull {
-  require answers.size == 24
+// What the squares of a parade's turns add up to.
+const spread = 8100
 
-  count = F64(answers.size)
-  spread = F64(answers.sum(answer => answer.pause.turn * answer.pause.turn))
+// A whole parade's turns add up to zero, which makes the sums in `measure` simple.
+pub fn is_whole_parade(answers: [Answer]) -> Bool {
+  answers.size == 24
+    and answers.sum(answer => answer.pause.turn) == 0
+    and answers.sum(answer => answer.pause.turn * answer.pause.turn) == spread
+}
+
+pub fn measure(answers: [Answer]) -> Pull {
+  require is_whole_parade(answers)
+
+  // Missing by just as much as every turn would be a drag of 8100, so each 81 is one percent.
+  claim (81 * result.percent() - answers.sum(drag)).abs() <= 40
+  claim result.margin_percent() >= 0
+
+  proof sum_bounds(answers, drag, -1200, 1200)
+  proof sum_bounds(answers, miss, -48, 48)
+  proof rounds_to_the_nearest_percent(answers.sum(drag))
   line = Pull {
-    slope: F64(answers.sum(drag)) / spread,
-    drift: F64(answers.sum(miss)) / count,
+    slope: F64(answers.sum(drag)) / F64(spread),
+    drift: F64(answers.sum(miss)) / 24.0,
     margin: 0.0,
   }
 
-  scatter = answers.sum(answer => (F64(miss(answer)) - line.miss_at(answer.pause.turn)).powi(2))
-  Pull { ..line, margin: critical_t * (scatter / (count - 2.0) / spread).sqrt() }
+  Pull { ..line, margin: margin_for(scatter(answers, line)) }
+}
+
+proof fn rounds_to_the_nearest_percent(total: Int) {
+  require -28800 <= total <= 28800
+  claim (81 * (F64(total) / 8100.0 * 100.0).round().to_int_clamped() - total).abs() <= 40
+}
+
+// The sum of the squares of the misses' distances from the line.
+fn scatter(answers: [Answer], line: Pull) -> F64 {
+  proved require answers.size == 24, line.slope.abs() <= 4.0, line.drift.abs() <= 49.0
+  claim 0.0 <= result <= 1e6
+
+  var total = 0.0
+  for i, answer in answers {
+    invariant 0.0 <= total <= F64(i) * 41000.0
+
+    distance = F64(miss(answer)) - line.miss_at(answer.pause.turn)
+    prove distance.abs() <= 200.0
+    total += distance * distance
+  }
+
+  total
+}
+
+fn margin_for(scattered: F64) -> F64 {
+  proved require 0.0 <= scattered <= 1e6
+  claim 0.0 <= result <= 10.0
+
+  critical_t * (scattered / 22.0 / F64(spread)).sqrt()
 }
 
 pub fn Pull.miss_at(self, turn: Int) -> F64 { @drift + @slope * F64(turn) }
@@ -66,8 +111,14 @@ pub type Verdict = led | tugged | unmoved | unclear | pushed
 
 // This goes by the rounded figures, so that it agrees with what the player reads.
 pub fn Pull.verdict(self) -> Verdict {
+  require @margin_percent() >= 0
+
+  // The nose is blamed, or the player is called contrary, only for a pull beyond the margin.
+  claim (result is :led | :tugged) == (@percent() > @margin_percent())
+  claim (result == :pushed) == (@percent() < -@margin_percent())
+
   (percent, margin) = (@percent(), @margin_percent())
-  if percent.abs() <= margin {
+  if -margin <= percent <= margin {
     return if margin > 15 { :unclear } else { :unmoved }
   }
 

@@ -55,3 +55,7 @@ expect verdict_of(0.29, 0.10) == :tugged
 expect verdict_of(0.10, 0.10) == :unmoved
 expect verdict_of(-0.11, 0.10) == :pushed
 expect verdict_of(0.35, 0.40) == :unclear
+expect verdict_of(0.11, 0.10) == :tugged
+expect verdict_of(-0.10, 0.10) == :unmoved
+expect verdict_of(0.0, 0.15) == :unmoved
+expect verdict_of(0.0, 0.16) == :unclear

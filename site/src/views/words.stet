@@ -1,8 +1,9 @@
 // The sentences that depend on how the game has gone.
 import ../model/townsfolk { crowd_at }
+import ../rules/fairness
 import ../rules/heads { Head }
 import ../rules/pull { Pull, Verdict }
-import ../rules/session { Answer }
+import ../rules/session { Answer, Session }
 
 pub fn features(head: Head) -> Text {
   "{head.sockets.title}, {head.pupils.title} and {head.nose.title}"
@@ -34,6 +35,14 @@ pub table headline(verdict: Verdict) -> Str {
   :unmoved => "Nose-proof"
   :unclear => "Too scattered to call"
   :pushed  => "Contrary by nature"
+}
+
+pub proof fn ignoring_the_head_is_never_blamed_on_it(session: Session) {
+  require session.phase == :finished, fairness.ignores_the_head(session.answers)
+  claim pull.is_whole_parade(session.answers)
+  claim headline(pull.measure(session.answers).verdict()) is "Nose-proof" | "Too scattered to call"
+
+  fairness.ignoring_the_head_scores_zero(session)
 }
 
 pub fn meaning(fit: Pull) -> Text {
