@@ -8,6 +8,10 @@ pub const pause_count = head_count * pauses_per_head
 
 pub type Parade { pub readonly heads: List<Head>, pub readonly pauses: List<Pause> }
   claim @heads.size == head_count and @pauses.size == pause_count
+  // Each level has eight pauses, and the loosest crowd comes first.
+  claim every round, pause in @pauses {
+    pause.level == if round < 8 { :lane } else if round < 16 { :street } else { :square }
+  }
   // No two heads have the same sockets, the same pupils or the same nose.
   claim share_nothing(@heads)
   // The head is turned left at half of the pauses, and right at the other half.

@@ -85,10 +85,16 @@ pub fn Session.score(self) -> Int { @answers.count(answer => answer.is_right()) 
 pub fn Session.answer(self) -> Answer? { @answers.get(@round) }
 
 pub fn Session.start(edit self) {
+  claim self
+    == if old @phase == :waiting { Session { ..old self, phase: :marching } } else { old self }
+
   if @phase == :waiting { @phase = :marching }
 }
 
 pub fn Session.halt(edit self) {
+  claim self
+    == if old @phase == :marching { Session { ..old self, phase: :asking } } else { old self }
+
   if @phase == :marching { @phase = :asking }
 }
 
@@ -110,6 +116,11 @@ pub fn Session.pick(edit self, place: Int) -> Bool {
 
 pub fn Session.move_on(edit self) {
   claim @seed == old @seed and identical(@answers, old @answers)
+  claim if old @phase == :revealed {
+    @phase == if @answers.size == 24 { :finished } else { :marching }
+  } else {
+    identical(self, old self)
+  }
 
   if @phase != :revealed { return }
   if @is_last_round() {
@@ -117,6 +128,25 @@ pub fn Session.move_on(edit self) {
   } else {
     @round += 1
     @phase = :marching
+  }
+}
+
+// The gaps are written out here, so that a slip in the table of levels can't narrow them.
+pub proof fn nobody_stands_near_the_watched_spectator(session: Session, place: Int) {
+  require session.pause().level.has_place(place), place != session.pause().watched
+  claim (session.pause().level.bearing(place) - session.pause().gaze()).abs()
+    >= [12, 8, 6][session.round / 8]
+}
+
+// One head is on stage for four rounds, and none of its parts comes back in another round.
+pub proof fn each_head_is_new(first: Session, second: Session) {
+  require first.seed == second.seed
+  claim if first.round / 4 == second.round / 4 {
+    first.head() == second.head()
+  } else {
+    first.head().sockets != second.head().sockets
+      and first.head().pupils != second.head().pupils
+      and first.head().nose != second.head().nose
   }
 }
 
