@@ -30,6 +30,21 @@ test "every face shows a whole pupil at every pause" {
   expect every_pause().filter(pause => not shows_a_whole_pupil(Figure(head, Pose.at(pause)))) == []
 }
 
+test "every face shows a whole pupil wherever the replay's slider turns it" {
+  set_time_limit(120s)
+  head = Head {
+    mayor: :bumble,
+    sockets: each(Sockets.all),
+    pupils: each(Pupils.all),
+    nose: each(Nose.all),
+  }
+
+  for gaze in Set.of(every_pause().map(pause => pause.gaze())) {
+    poses = List.filled_by(51, step => Pose { turn: F64(step - 25), gaze: F64(gaze) })
+    expect poses.filter(pose => not shows_a_whole_pupil(Figure(head, pose))) == []
+  }
+}
+
 test "the mayor who wears a face changes nothing that could cover its eyes" (
   head: Head,
   mayor: Mayor,
@@ -71,4 +86,74 @@ test "a whole pupil shows at the top and bottom of a nod, with the eyes hard aga
     pose = march.looking_about(F64(tick) / 20.0)
     if (pose.turn - pose.gaze).abs() > 44.0 { expect shows_a_whole_pupil(Figure(head, pose)) }
   }
+}
+
+// The points of a grid over the face that are inside some part of it.
+type Patch = Set<(Int, Int)>
+
+fn patch(outlines: [Outline], step: Int) -> Patch {
+  var covered = Patch()
+  for outline in outlines {
+    for x in -240..240 by step {
+      if outline.all(at => at.x < F64(x)) or outline.all(at => at.x > F64(x)) { continue }
+      for y in -180..240 by step {
+        if encloses(outline, Point { x: F64(x), y: F64(y) }) { covered.add((x, y)) }
+      }
+    }
+  }
+
+  covered
+}
+
+// The positions of each two patches that have more than three quarters of their area in common.
+fn lookalikes(patches: [Patch]) -> List<(Int, Int)> {
+  var pairs = List<(Int, Int)>()
+  for later, second in patches {
+    expect second.size >= 100
+    for earlier, first in patches[..later] {
+      common = first.intersection(second).size
+      if 4 * common > 3 * first.union(second).size { pairs.push((earlier, later)) }
+    }
+  }
+
+  pairs
+}
+
+const plain_head = Head { mayor: :bumble, sockets: :bulging, pupils: :ringed, nose: :carrot }
+
+fn every_turn() -> List<Pose> {
+  every_pause().filter(pause => pause.level == :lane and pause.gaze() == 0).map(Pose.at)
+}
+
+// This compares the lit parts, since a cork has much the outline of a tomato, but shows a flat end.
+test "no two kinds of nose look alike" {
+  pose = each(every_turn())
+  noses = Nose.all.map(nose => {
+    front = Figure(Head { ..plain_head, nose }, pose).front
+    patch(front.filter(piece => piece.paint == :nose).map(piece => piece.outline), 4)
+  })
+
+  expect lookalikes(noses) == []
+}
+
+test "no two kinds of pupil look alike" {
+  pose = each(every_turn())
+  shapes = Pupils.all.map(pupils => {
+    patch([Figure(Head { ..plain_head, pupils }, pose).near_eye.pupil], 1)
+  })
+
+  expect lookalikes(shapes) == []
+}
+
+test "no two kinds of socket look alike" {
+  pose = each(every_turn())
+  others = flatten(parts.cheeks_and_mouth() + parts.hat(plain_head.mayor), pose, :front)
+  frames = Sockets.all.map(sockets => {
+    figure = Figure(Head { ..plain_head, sockets }, pose)
+    eyes = [figure.far_eye, figure.near_eye]
+    rims = figure.back.filter(piece => not others.has(piece)).map(piece => piece.outline)
+    patch(rims + eyes.map(eye => eye.shell), 4).difference(patch(eyes.map(eye => eye.opening), 4))
+  })
+
+  expect lookalikes(frames) == []
 }
