@@ -1,8 +1,8 @@
 // Checks the pixels that Chromium paints, with the style sheets and whatever lies on top.
 // site/test/paint.sh runs these. After a failure, the picture is in tmp/screenshots.
-import test_tabs { BrowserTab, TestColor, browser_only, css, open_tab }
+import test_tabs { BrowserTab, TestColor, browser_only, css }
 import ./model/outline { Outline, Point, encloses }
-import ./player { corners }
+import ./player { corners, open_still_parade }
 
 port Screenshots {
   // The red, green and blue of each pixel in a rectangle, row by row. The test fails unless the
@@ -22,14 +22,6 @@ fn Pixel.is_within(self, shape: [Point]) -> Bool {
   [(-0.6, -0.6), (0.6, -0.6), (0.6, 0.6), (-0.6, 0.6)].all(((x, y)) => {
     encloses(shape, @center + Point { x, y })
   })
-}
-
-fn open_still_parade(width: Int, height: Int) -> BrowserTab {
-  tab = open_tab("/")
-  tab.resize(width, height)
-  tab.set_reduced_motion(true)
-  tab.click("Start the parade")
-  tab
 }
 
 fn bounds(shape: [Point]) -> (Point, Point) {

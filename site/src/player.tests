@@ -1,6 +1,8 @@
 // A player for page tests, who knows nothing but what's drawn.
+import json
 import test_tabs { BrowserTab, becomes_true, css, open_tab }
 import ./model/outline { Outline, Point }
+import ./rules/bookmark { Bookmark }
 
 pub fn open_parade() -> BrowserTab {
   tab = open_tab("/")
@@ -8,6 +10,20 @@ pub fn open_parade() -> BrowserTab {
   tab.click("Start the parade")
   wait_for_pause(tab)
   tab
+}
+
+// With less motion there are no marches, so a whole parade is quick.
+pub fn open_still_parade(width: Int, height: Int) -> BrowserTab {
+  tab = open_tab("/")
+  tab.resize(width, height)
+  tab.set_reduced_motion(true)
+  tab.click("Start the parade")
+  tab
+}
+
+pub fn skip_to(tab: BrowserTab, bookmark: Bookmark) {
+  tab.store(:session, "parade", json.encode(bookmark))
+  tab.reload()
 }
 
 pub fn wait_for_pause(tab: BrowserTab) {

@@ -1,5 +1,5 @@
 import test_tabs { BrowserTab, css, open_tab }
-import ./player { face_in, march_on, open_parade, pick, wait_for_pause, watched_number }
+import ./player { face_in, march_on, open_parade, pick, skip_to, wait_for_pause, watched_number }
 
 with test_tabs
 
@@ -32,12 +32,7 @@ test "starting over asks first, even in the middle of a march" {
 
 // Skips to the last round and plays it. Returns the pull that's shown.
 fn finish_parade(tab: BrowserTab, seed: Int) -> Text {
-  tab.store(:session, "parade", json.encode(Bookmark {
-    seed,
-    picks: List.filled_by(23, i => i % 5),
-  }))
-
-  tab.reload()
+  skip_to(tab, Bookmark { seed, picks: List.filled_by(23, i => i % 5) })
   march_on(tab)
   pick(tab, 1)
   tab.press("2")
@@ -96,8 +91,7 @@ test "a reload during a march goes to the pause that he was marching to" {
 test "a reload keeps the last replay, and then the chart" {
   tab = open_tab("/")
   tab.set_frame_rate(2)
-  tab.store(:session, "parade", json.encode(Bookmark { seed: 1, picks: List.filled(23, 2) }))
-  tab.reload()
+  skip_to(tab, Bookmark { seed: 1, picks: List.filled(23, 2) })
   march_on(tab)
   pick(tab, 1)
   tab.reload()
