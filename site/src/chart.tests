@@ -1,0 +1,104 @@
+// Reads the chart by its own axes, for players whose misses need very different amounts of room.
+import test_tabs { BrowserTab, css, open_tab }
+import ./model/outline { Point }
+import ./player { corners, numbers, skip_to }
+import ./rules/bookmark { Bookmark }
+import ./rules/parade { Parade }
+import ./rules/pauses { Pause }
+
+with test_tabs
+
+type Habit = perfect | follows_the_nose | flees_the_nose | picks_the_first
+
+fn gap(pause: Pause) -> Int { 48 / (pause.level.crowd_size - 1) }
+
+fn Habit.pick(self, pause: Pause) -> Int {
+  match self {
+    :perfect => pause.watched
+    :follows_the_nose => (pause.turn + 24 + gap(pause) / 2) / gap(pause)
+    :flees_the_nose => if pause.turn > 0 { 0 } else { pause.level.crowd_size - 1 }
+    :picks_the_first => 0
+  }
+}
+
+const seed = 3
+
+fn open_chart(habit: Habit) -> BrowserTab {
+  tab = open_tab("/")
+  picks = Parade(seed).pauses.map(pause => habit.pick(pause))
+  skip_to(tab, Bookmark { seed, picks, has_moved_on: true })
+  tab
+}
+
+// The degrees that a tick is labeled with, which are negative to the left.
+fn degrees(label: Str) -> F64 {
+  size = label.cut_text("°").0.to_float() else panic("{label} isn't an angle")
+  if label.ends_with("left") { -size } else { size }
+}
+
+// Finds an axis's units per degree, and checks that all of its ticks agree.
+fn scale_of(tab: BrowserTab, tick: Str, coordinate: Int) -> F64 {
+  ticks = tab.texts(css(tick)).map(label => {
+    transform = tab.attribute(css(tick, text: label), "transform") else ""
+    both = transform.replace("translate(", "").replace(")", "").split(' ').list()
+    (degrees(label), both[coordinate].to_float() else panic("{label} has no place"))
+  })
+
+  scale = ticks[0].1 / ticks[0].0
+  expect ticks.size == 5 and ticks.all(((angle, at)) => (at - angle * scale).abs() < 0.01)
+  scale
+}
+
+// Turns the chart's units into degrees of turn and of miss.
+type Axes { scale: Point }
+
+fn Axes.new(tab: BrowserTab) -> Axes {
+  Axes { scale: Point { x: scale_of(tab, ".x-tick", 0), y: scale_of(tab, ".y-tick", 1) } }
+}
+
+fn Axes.read(self, tab: BrowserTab, mark: Str, x: Str, y: Str) -> Point {
+  Point { x: numbers(tab, mark, x)[0] / @scale.x, y: numbers(tab, mark, y)[0] / @scale.y }
+}
+
+fn Axes.ends(self, tab: BrowserTab, line: Str) -> List<Point> {
+  [@read(tab, line, "x1", "y1"), @read(tab, line, "x2", "y2")]
+}
+
+test "the nose's line misses by as much as the turn, and the player's line has the slope shown" {
+  tab = open_chart(each(Habit.all))
+  axes = Axes(tab)
+  nose = axes.ends(tab, ".all-nose")
+  expect nose.all(end => (end.y - end.x).abs() < 0.01) and nose[0].x < -10.0 and nose[1].x > 10.0
+
+  fit = axes.ends(tab, ".fit")
+  percent = (100.0 * (fit[1].y - fit[0].y) / (fit[1].x - fit[0].x)).round().to_int_clamped()
+  expect tab.texts(css(".figure strong")) == ["{percent}%"]
+  expect tab.name_of(css(".chart svg")).ends_with("a slope of {percent}%.")
+}
+
+test "each dot has its miss and its color, and nothing runs off the chart" {
+  habit = each(Habit.all)
+  tab = open_chart(habit)
+  axes = Axes(tab)
+  room = degrees(tab.texts(css(".y-tick"))[4]) + 0.01
+  for round, pause in Parade(seed).pauses {
+    miss = (habit.pick(pause) - pause.watched) * gap(pause)
+    lean = if miss == 0 { "exact" } else if miss * pause.turn > 0 { "toward" } else { "away" }
+    dot = axes.read(tab, "#dot-{round + 1}.lean-{lean}", "cx", "cy")
+    expect (dot.y - F64(miss)).abs() < 0.01 and dot.y.abs() <= room
+  }
+
+  expect (axes.ends(tab, ".fit") + axes.ends(tab, ".all-nose")).all(end => end.y.abs() <= room)
+
+  // The band is a bow tie, which is as wide on each side of the line, and at each end.
+  [a, b, c, d] = corners(tab, ".band").map(corner => corner.y / axes.scale.y) else panic("no band")
+  expect [a, b, c, d].all(y => y.abs() <= room) and (a + b - c - d).abs() < 0.01
+  fit = axes.ends(tab, ".fit")
+  expect (a + d - 2.0 * fit[0].y).abs() < 0.01 and (b + c - 2.0 * fit[1].y).abs() < 0.01
+}
+
+test "always picking the same end of the crowd reads as 0%, and isn't blamed on the nose" {
+  tab = open_chart(:picks_the_first)
+  expect tab.texts(css(".figure strong")) == ["0%"]
+  expect tab.texts(css(".summary h2")) == ["Too scattered to call"]
+}
