@@ -52,6 +52,35 @@ test "the result lists each earlier parade once, with the latest first" {
   expect tab.texts(css(".earlier")) == ["Your other parades, latest first: {second}, {first}"]
 }
 
+test "the seventh result pushes out the first, and no other" {
+  set_time_limit(120s)
+  tab = open_parade()
+  pulls = List.filled_by(7, seed => finish_parade(tab, seed))
+  earlier = pulls[1..6].reversed().join(", ")
+  expect tab.texts(css(".earlier")) == ["Your other parades, latest first: {earlier}"]
+}
+
+test "two tabs that play at once keep their own places, and share their results" {
+  set_time_limit(120s)
+  tabs = [open_parade(), open_parade()]
+  for i, tab in tabs {
+    skip_to(tab, Bookmark { seed: i + 1, picks: List.filled_by(22, round => round % 5) })
+  }
+
+  for _ in 0..2 {
+    for tab in tabs { march_on(tab) }
+    for tab in tabs { pick(tab, 1) }
+    for tab in tabs { tab.reload() }
+  }
+
+  for tab in tabs { tab.click("See your chart") }
+  pulls = tabs.map(tab => tab.texts(css(".figure strong"))[0])
+  expect pulls[0] != pulls[1]
+  for i, tab in tabs {
+    expect tab.texts(css(".earlier")) == ["Your other parades, latest first: {pulls[1 - i]}"]
+  }
+}
+
 test "the game can be played if its storage is damaged or full" {
   tab = open_tab("/")
   tab.set_frame_rate(2)

@@ -1,0 +1,15 @@
+// The results that the browser remembers, with the latest first.
+import json { Json }
+
+pub data Score { seed: Int, percent: Int }
+pub Score is Json
+
+const scores_kept = 6
+
+pub fn remember(edit scores: List<Score>, score: Score) {
+  // The new result goes in front of the five before it, and only older ones are forgotten.
+  claim scores == [score] + (old scores)[..min(old scores.size, 5)]
+
+  scores.insert(0, score)
+  scores.truncate(min(scores.size, scores_kept))
+}
