@@ -2,7 +2,9 @@
 // site/test/paint.sh runs these. After a failure, the picture is in tmp/screenshots.
 import test_tabs { BrowserTab, TestColor, browser_only, css }
 import ./model/outline { Outline, Point, encloses }
-import ./player { corners, open_still_parade }
+import ./player { corners, open_still_parade, skip_to, watched_number }
+import ./rules/bookmark { Bookmark }
+import ./rules/parade { Parade }
 
 port Screenshots {
   // The red, green and blue of each pixel in a rectangle, row by row. The test fails unless the
@@ -91,4 +93,32 @@ test "the check notices pupils that something is painted over" {
   expect paints_a_whole_pupil(tab, "covered")
   tab.click("Start over")
   expect not paints_a_whole_pupil(tab, "covered")
+}
+
+// The colors round the middle of a line, in a square that's wider than a gap between dashes.
+fn colors_on(tab: BrowserTab, picture: Str, line: Str) -> List<TestColor> {
+  box = tab.bounding_box(css(line))
+  center = Point { x: box.x + box.width / 2.0, y: box.y + box.height / 2.0 }
+  square = [(-8.0, -8.0), (8.0, -8.0), (8.0, 8.0), (-8.0, 8.0)]
+  pixels_in(picture, square.map(((x, y)) => center + Point { x, y })).map(pixel => pixel.color)
+}
+
+// An SVG line is invisible until a style sheet gives it a stroke.
+test "the lines of the replay and the chart are painted, each in its own color" {
+  browser_only()
+  tab = open_still_parade(1280, 800)
+  tab.press(if watched_number(tab) < 3 { "5" } else { "1" })
+  tab.screenshot("replay")
+  for line in [".scalp + .sight-line", ".sight-line + .sight-line"] {
+    expect colors_on(tab, "replay", line).any(gold => gold.g - gold.b > 120)
+  }
+
+  expect colors_on(tab, "replay", ".nose-line").any(red => red.r - red.g > 100)
+  expect colors_on(tab, "replay", ".pick-line").any(blue => blue.b - blue.r > 100)
+
+  picks = Parade(1).pauses.map(pause => if pause.turn == 10 { 0 } else { pause.watched })
+  skip_to(tab, Bookmark { seed: 1, picks, has_moved_on: true })
+  tab.screenshot("chart")
+  expect colors_on(tab, "chart", ".all-nose").any(red => red.r - red.g > 100)
+  expect colors_on(tab, "chart", ".fit").any(ink => max(ink.r, ink.g) < 60)
 }

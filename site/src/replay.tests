@@ -1,6 +1,7 @@
 import test_tabs { BrowserTab, css }
 import ./player {
-  march_on, nose_bearing, nose_offset, numbers, open_parade, pick, spectator_at, watched_number,
+  march_on, middle, nose_bearing, nose_offset, numbers, open_parade, pick, spectator_at,
+  watched_number,
 }
 
 with test_tabs
@@ -29,6 +30,39 @@ test "the replay draws both sight lines to the watched spectator, and only after
     expect line_end(tab, ".pick-line") == marker_at(tab, ".chosen")
     face = spectator_at(tab, number)
     expect line_end(tab, ".core + .beam") == (face[0].round(), face[1])
+    march_on(tab)
+  }
+}
+
+// How far a point is from the line that runs through an element's two ends.
+fn distance_from(tab: BrowserTab, line: Str, point: (F64, F64)) -> F64 {
+  (x, y) = (numbers(tab, line, "x1")[0], numbers(tab, line, "y1")[0])
+  (across, down) = (numbers(tab, line, "x2")[0] - x, numbers(tab, line, "y2")[0] - y)
+  ((point.0 - x) * down - (point.1 - y) * across).abs() / across.hypot(down)
+}
+
+test "each sight line comes out of its own pupil, from above and in the street" {
+  tab = open_parade()
+  for _ in 0..4 {
+    pick(tab, 1)
+
+    // From above, each eye is a white and a pupil, and each of those is followed by its shading.
+    for i, line in [".scalp + .sight-line", ".sight-line + .sight-line"] {
+      white = middle(tab, ".scalp > .paint-white:nth-last-child({8 - 4 * i})")
+      pupil = middle(tab, ".scalp > .paint-black:nth-last-child({6 - 4 * i})")
+      expect distance_from(tab, line, white) < 1.0 and distance_from(tab, line, pupil) < 1.0
+      expect pupil.1 > white.1 + 30.0
+    }
+
+    eyes = if nose_bearing(tab) < 0 { ["far", "near"] } else { ["near", "far"] }
+    face = spectator_at(tab, watched_number(tab))
+    for i, beam in ["g + .beam + .core", ".core + .beam + .core"] {
+      expect distance_from(tab, beam, middle(tab, ".stage .{eyes[i]}-eye .pupil")) < 1.0
+      expect line_end(tab, beam) == (face[0].round(), face[1])
+    }
+
+    (x, z) = middle(tab, ".scalp .paint-nose")
+    expect (x.atan2(z).to_degrees() - F64(nose_bearing(tab))).abs() < 2.0
     march_on(tab)
   }
 }
