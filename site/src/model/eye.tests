@@ -48,6 +48,7 @@ test "looking at the next spectator moves both pupils by enough to see" {
 
       // That's 4.8 units at the hardest level, on an eyeball that's about 120 across.
       expect to.x - from.x >= 0.8 * F64(pause.level.least_gap)
+      expect to.x - from.x >= 0.035 * 2.0 * fit(head.sockets).radius
     }
   }
 }
