@@ -4,29 +4,36 @@ A giant papier-mâché mayor nods down the street, his head and his eyeballs tur
 
 Click or tap a spectator, or press their number, and press Enter to march on. After each pick, an overhead replay shows the sight lines, and a slider turns his head while his gaze stays put. A reload keeps your place, and the browser remembers your last six results. Nothing is sent anywhere.
 
-    stet run --watch    # serves the page on port 8080
-    stet test           # needs Node 22.15 or later, and Chromium
+    stet run --watch     # serves the page on port 8080
+    stet test            # needs Node 22.15 or later, and Chromium
+    stet test --scripts  # also checks the pixels of screenshots
     stet prove
 
 The page is HTML and SVG, written in Stet. Stet's pages are experimental, and this one has only been tried in Chromium.
 
 ## The rules that it keeps
 
-The proofs are about whole degrees and the order of play. The geometry and all that's drawn are only tested.
+The proofs are about whole degrees, the order of play, what's saved and the result. They stop short of the views, so the geometry, the controls and all that's drawn are only tested.
 
 | Rule | Proved | Only tested |
 |-|-|-|
-| Both eyes aim at exactly one spectator. | Each pause has one bearing to look at, and only the watched spectator stands there. | Both sight lines meet that spectator's face, and both pupils lie on them, for every kind of eye and every possible pause. A page test scores 24 of 24 by laying a ruler on the drawn pupils. |
-| At least one pupil is visible. | | A whole pupil is clear of the lids, the nose, the brows and the other eye, for all 216 faces at all 168 possible pauses. Poses during a march are sampled. |
-| Targets are far enough apart for the level. | Any two spectators are at least the level's gap apart, which is 12°, then 8°, then 6°. | Looking at the next spectator moves both pupils by at least 3.5% of the eyeball's width. |
+| Both eyes aim at exactly one spectator. | Each pause has one bearing to look at, and only the watched spectator stands there. | Both sight lines meet that spectator's face, and both pupils lie on them, for every kind of eye and every possible pause. Page tests find 24 of 24 by laying a ruler on the drawn eyes. |
+| At least one pupil is visible. | | In the model, a whole pupil is clear of the lids, the nose, the brows and the other eye, for all 216 faces at all 168 possible pauses and every position of the slider. Poses during a march are sampled. For one parade, the page draws the model's shapes. In screenshots of one parade at three window sizes, a whole pupil is dark against its iris, before and after every pick. |
+| Targets are far enough apart for the level. | Everyone else stands at least 12° from the watched spectator for the first eight pauses, 8° for the next eight, and 6° for the last. | Looking at the next spectator moves both pupils by at least 3.5% of the eyeball's width. The spectators' faces are all on the stage, and don't overlap. |
 | Left and right turns come equally often. | A finished session has 12 answers to left turns, and 12 to right turns. | The head is drawn turned that way. |
-| Each head is new. | No two heads in a parade have the same kind of sockets, pupils or nose. | The head changes every four pauses. |
-| A pick counts once. | A pick is taken just when he's waiting for one and someone stands there. Each pause gets one answer, and none is skipped. | The controls, and resuming after a reload. |
-| The chart doesn't blame the nose unfairly. | Each look comes as often with the head turned left as right. If you always give the same look the same answer, however wrong, your misses weighted by the turn add up to zero. | Turning that sum into a percentage and a margin, and drawing the chart, the gallery and the table. |
+| Each head is new. | A head stays for four pauses, and its kinds of sockets, pupils and nose come at no other pause. That's about the kinds' names. | The kinds look different: at each of the eight turns, no two share more than three quarters of their area. For noses, that compares the lit part. |
+| A pick counts once. | A pick is taken just when he's waiting for one and someone stands there. Each pause gets one answer, and none is skipped. | The controls. |
+| The chart measures the pull. | The percentage is the sum of each miss times its turn, over the sum of the turns' squares, to the nearest percent. The verdict says that you leaned with the nose, or against it, just when that's beyond the margin on that side. | The margin's size, the choice between a strong and a gentle pull or between no pull and an unclear one, and the wording. Showing the figures, the chart, the gallery and the table. |
+| It doesn't blame the nose unfairly. | Each look comes as often with the head turned left as right. If you always give the same look the same answer, however wrong, your percentage is 0, and your headline is "Nose-proof" or "Too scattered to call". | The page shows that percentage and headline. |
+| A reload keeps your place. | Any session's bookmark reads back from JSON, and opens with the same parade, picks, pause and screen, except that a march opens at its end. Opening a bookmark never makes up a pick. | The page saves the bookmark at each step, and opens it as it loads. Each tab has its own, and the game still plays if storage is damaged or full. |
+| Your last six results are remembered. | Adding a result puts it first, and keeps just the five before it, in order. | A finished parade is added once, tabs share the list, and the others are shown beside your result. |
+
+Two conditions are checked at run time: that the pull is measured on a whole parade, and that its margin isn't negative. Both are proved of every complete session. Nothing proves that the page never panics. The build checks that its code makes no request and has no link or picture address to send data in (package.stet), though that doesn't cover the style sheets.
 
 ## Choices that the brief left open
 
 - The eyes are on one spectator from the pause until you march on. In between they sweep along the crowd, both aimed at one point.
+- A reload during a march goes straight to the pause that he was marching to. It also puts the replay's slider back, and hushes the band.
 - Left and right are always yours, and not the mayor's. Angles are measured from the middle of his head, as seen from above.
 - The pull is the slope of your misses against his turns. At 0% the nose had no effect, at 100% you picked whoever it pointed at, and below zero you leaned against it. "Give or take" is a 95% interval, and a rough one, since you can only miss by whole spectators and not past the end of the crowd.
 - The gaps between spectators were chosen by eye, and haven't been tried on a group of people. The replays also teach you as you go, so this is a game and not a lab test.
@@ -35,10 +42,11 @@ The proofs are about whole degrees and the order of play. The geometry and all t
 
 | In site/src | What it has |
 |-|-|
-| rules/ | Levels, heads, pauses, the session and the pull, with all of the claims |
+| rules/ | Levels, heads, pauses, the session, the pull and what's saved. All of the claims are here, but for the headline's in views/words.stet |
 | model/ | Solids, eyes and poses in three dimensions, flattened into polygons |
 | views/ | The street, the replay and the results, each with its style sheet |
 | game.stet, saved.stet, band.stet | The state, what's remembered, and the sound |
 | player.tests | A player for the page tests, who knows only what's drawn |
+| paint.tests | The screenshot tests. site/test/paint.sh runs them, and site/host/screenshots.mjs decodes their pictures |
 
 It uses Stet's look, icons, dialog, tooltips, shortcuts and data table. It leaves out the shortcuts' palette and help sheet, since the only shortcuts are the numbers that the spectators wear. Tests check that the band plays without an error, but not how it sounds.
