@@ -25,6 +25,10 @@ fn expect_eye(tab: BrowserTab, group: Str, model: Eye) {
   expect draws(tab, "{group} .iris", model.iris)
   expect draws(tab, "{group} .pupil", model.pupil)
   expect tab.count(css("{group} .pupil ~ {opaque}, {group} > [clip-path] ~ {opaque}")) == 0
+
+  // The lids hide whatever is outside this eye's own opening.
+  clip = tab.attribute(css("{group} > [clip-path]"), "clip-path") else ""
+  expect draws(tab, "{clip.replace("url(", "").replace(")", "")} > polygon", model.opening)
 }
 
 test "each pause draws its own head's eyes, under nothing but its brows, mustache and nose" {

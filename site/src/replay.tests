@@ -86,6 +86,9 @@ test "turning his head by hand moves his nose and not his gaze, and doesn't carr
   tab = open_parade()
   number = watched_number(tab)
   pick(tab, 1)
+
+  // model/figure.tests checks that a pupil shows over just this range.
+  expect tab.attribute(slider, "min") == "-25" and tab.attribute(slider, "max") == "25"
   for turn in [-25, 25, 3] {
     tab.type(slider, "{turn}")
     expect nose_bearing(tab) == turn and (nose_offset(tab) < 0.0) == (turn < 0)

@@ -28,7 +28,8 @@ pub fn lean(answer: Answer) -> Lean {
 pub fn drag(answer: Answer) -> Int {
   claim (result > 0) == (lean(answer) == :toward)
   claim (result < 0) == (lean(answer) == :away)
-  claim result == answer.pause.turn * miss(answer)
+  claim result
+    == answer.pause.turn * (answer.picked - answer.pause.watched) * answer.pause.level.least_gap
   claim -1200 <= result <= 1200
 
   answer.pause.turn * miss(answer)
