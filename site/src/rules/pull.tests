@@ -32,6 +32,11 @@ test "picking whoever the nose points at is a pull of about 100%" (seed: Int) {
   expect 95 <= pull.percent() <= 105 and pull.verdict() == :led
 }
 
+test "a steady pull is found in a player who also favors the middle of the crowd" {
+  pull = measure(play(1, pause => nearest_to(pause, (2 * pause.gaze() + pause.turn) / 5)))
+  expect pull.verdict() == :tugged
+}
+
 test "the figures match a fit that was worked out by hand" {
   // The misses are 6° at the turns of 20° and 25° to the right, and otherwise nothing.
   var answers = List<Answer>()
