@@ -14,12 +14,12 @@ pub spec fn ignores_the_head(answers: [Answer]) -> Bool {
   }
 }
 
-// However wrong such a player's picks are, their pull is 0%, and the verdict finds no lean.
+// However wrong such a player's picks are, their pull is 0%, and the verdict has no doubt of it.
 pub proof fn ignoring_the_head_scores_zero(session: Session) {
   require session.phase == :finished, ignores_the_head(session.answers)
   claim is_whole_parade(session.answers)
-  claim measure(session.answers).percent() == 0
-  claim measure(session.answers).verdict() is :unmoved | :unclear
+  claim measure(session.answers).percent() == 0 and measure(session.answers).margin_percent() == 0
+  claim measure(session.answers).verdict() == :unmoved
 
   a_complete_session_can_be_measured(session)
   ignoring_the_head_gives_no_pull(session)

@@ -1,3 +1,4 @@
+import random
 import ./parade { Parade }
 import ./pauses { Pause }
 
@@ -35,6 +36,19 @@ test "picking whoever the nose points at is a pull of about 100%" (seed: Int) {
 test "a steady pull is found in a player who also favors the middle of the crowd" {
   pull = measure(play(1, pause => nearest_to(pause, (2 * pause.gaze() + pause.turn) / 5)))
   expect pull.verdict() == :tugged
+}
+
+test "the margin reaches a player's average pull in about 95% of parades, whatever their habits" {
+  // This player sees `share` of each gaze, picks `offset` degrees to one side, and is 5° unsteady.
+  (share, offset, nose) = (each(0.0, 0.5, 1.0), each(0.0, 6.0), each(-0.2, 0.0, 0.3))
+  var rng = random.new(1)
+  pulls = List.filled_by(1000, seed => measure(play(seed, pause => {
+    seen = share * F64(pause.gaze()) + offset + nose * F64(pause.turn) + 5.0 * rng.normal()
+    nearest_to(pause, seen.round().to_int_clamped())
+  })))
+
+  average = pulls.sum(pull => pull.slope) / 1000.0
+  expect 925 <= pulls.count(pull => (pull.slope - average).abs() <= pull.margin) <= 975
 }
 
 test "the figures match a fit that was worked out by hand" {

@@ -40,7 +40,7 @@ pub table headline(verdict: Verdict) -> Str {
 pub proof fn ignoring_the_head_is_never_blamed_on_it(session: Session) {
   require session.phase == :finished, fairness.ignores_the_head(session.answers)
   claim pull.is_whole_parade(session.answers)
-  claim headline(pull.measure(session.answers).verdict()) is "Nose-proof" | "Too scattered to call"
+  claim headline(pull.measure(session.answers).verdict()) == "Nose-proof"
 
   fairness.ignoring_the_head_scores_zero(session)
 }
