@@ -23,8 +23,8 @@ The proofs are about whole degrees, the order of play, what's saved and the resu
 | Left and right turns come equally often. | A finished session has 12 answers to left turns, and 12 to right turns. | The head is drawn turned that way. |
 | Each head is new. | A head stays for four pauses, and its kinds of sockets, pupils and nose come at no other pause. That's about the kinds' names. | The kinds look different: at each of the eight turns, no two share more than three quarters of their area. For noses, that compares the lit part. |
 | A pick counts once. | A pick is taken just when he's waiting for one and someone stands there. Each pause gets one answer, and none is skipped. | The controls. |
-| The chart measures the pull. | The percentage is the sum of each miss times its turn, over the sum of the turns' squares, to the nearest percent. The verdict says that you leaned with the nose, or against it, just when that's beyond the margin on that side. | The margin's size, the choice between a strong and a gentle pull or between no pull and an unclear one, and the wording. Showing the figures, the chart, the gallery and the table. |
-| It doesn't blame the nose unfairly. | Each look comes as often with the head turned left as right. If you always give the same look the same answer, however wrong, your percentage is 0, and your headline is "Nose-proof" or "Too scattered to call". | The page shows that percentage and headline. |
+| The chart measures the pull. | The percentage is the sum of each miss times its turn, over the sum of the turns' squares, to the nearest percent. The verdict says that you leaned with the nose, or against it, just when that's beyond the margin on that side. | The margin's size: for each of 18 kinds of simulated player, it reaches their average pull in about 95% of parades. The choice between a strong and a gentle pull or between no pull and an unclear one, and the wording. Showing the figures, the chart, the gallery and the table. |
+| It doesn't blame the nose unfairly. | Each look comes as often with the head turned left as right. If you always give the same look the same answer, however wrong, you get 0%, give or take 0, and your headline is "Nose-proof". | The page shows that percentage and headline. |
 | A reload keeps your place. | Any session's bookmark reads back from JSON, and opens with the same parade, picks, pause and screen, except that a march opens at its end. Opening a bookmark never makes up a pick. | The page saves the bookmark at each step, and opens it as it loads. Each tab has its own, and the game still plays if storage is damaged or full. |
 | Your last six results are remembered. | Adding a result puts it first, and keeps just the five before it, in order. | A finished parade is added once, tabs share the list, and the others are shown beside your result. |
 
@@ -35,7 +35,7 @@ Two conditions are checked at run time: that the pull is measured on a whole par
 - The eyes are on one spectator from the pause until you march on. In between they sweep along the crowd, both aimed at one point.
 - A reload during a march goes straight to the pause that he was marching to. It also puts the replay's slider back, and hushes the band.
 - Left and right are always yours, and not the mayor's. Angles are measured from the middle of his head, as seen from above.
-- The pull is the slope of your misses against his turns. At 0% the nose had no effect, at 100% you picked whoever it pointed at, and below zero you leaned against it. "Give or take" is a 95% interval, and a rough one, since you can only miss by whole spectators and not past the end of the crowd.
+- The pull is the slope of your misses against his turns. At 0% the nose had no effect, at 100% you picked whoever it pointed at, and below zero you leaned against it. "Give or take" is a 95% interval, and a rough one, since you can only miss by whole spectators and not past the end of the crowd. It compares your two picks for each look, so a miss that you make both times adds no doubt.
 - The gaps between spectators were chosen by eye, and haven't been tried on a group of people. The replays also teach you as you go, so this is a game and not a lab test.
 
 ## The code

@@ -68,8 +68,17 @@ test "the chart puts every dot and the line where its axes say" {
   expect numbers(tab, ".fit", "y1")[0].is_near(-7.0 * (mean - 28.0 * slope_of(notes)), 0.01)
   expect numbers(tab, ".fit", "y2")[0].is_near(-7.0 * (mean + 28.0 * slope_of(notes)), 0.01)
 
-  scatter = notes.sum(note => (F64(note.miss) - mean).powi(2)) - 8100.0 * slope_of(notes).powi(2)
-  margin = 2.074 * (scatter / 22.0).sqrt() / 90.0
+  // A level has one pair of twins for each size of turn.
+  var scatter = -8100.0 * slope_of(notes).powi(2)
+  for level in notes.chunks(8) {
+    for size in [10, 15, 20, 25] {
+      swing =
+        level.filter(note => note.turn.abs() == size).sum(note => note.miss * note.turn / size)
+      scatter += F64(swing * swing) / 2.0
+    }
+  }
+
+  margin = 2.201 * (scatter / 11.0).sqrt() / 90.0
   expect tab.is_visible("nose pull, give or take {(margin * 100.0).to_fixed(0)}")
   band = numbers(tab, ".band", "points")
   expect (band[5] - band[3]).is_near(7.0 * 2.0 * 28.0 * margin, 0.01)

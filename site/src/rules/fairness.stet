@@ -30,6 +30,21 @@ pub proof fn a_complete_session_can_be_measured(session: Session) {
   claim is_whole_parade(session.answers)
 
   prove session.answers.map(answer => answer.pause) == session.parade.pauses
+  prove session.answers.sum(answer => answer.pause.turn) == 0
+  prove session.answers.sum(answer => answer.pause.turn * answer.pause.turn) == 8100
+  prove every answer in session.answers { pull.has_twin(answer, session.answers) } by {
+    a_twin_was_answered(session.answers, answer)
+  }
+
+  prove session.answers.all(answer => pull.has_twin(answer, session.answers))
+}
+
+proof fn a_twin_was_answered(answers: [Answer], answer: Answer) {
+  require is_paired(answers.map(other => other.pause)), answers.has(answer)
+  claim pull.has_twin(answer, answers)
+
+  prove answers.count(other => other.pause == answer.pause) > 0
+  prove answers.count(other => other.pause == answer.pause.twin()) > 0
 }
 
 pub proof fn ignoring_the_head_gives_no_pull(session: Session) {

@@ -1,5 +1,7 @@
 // Measures how far the head's direction pulled a player's picks. The pull is the slope of the
 // least-squares line through their misses, plotted against the head's turn.
+import ./fairness { ignores_the_head }
+import ./pauses { Turn }
 import ./session { Answer }
 
 // How many degrees to the right of the watched spectator the pick was.
@@ -44,8 +46,8 @@ pub data Pull {
   margin: F64,
 }
 
-// Student's t for 95% confidence, with the 22 degrees of freedom that a whole parade leaves.
-const critical_t = 2.074
+// Student's t for 95% confidence, with the 11 degrees of freedom that 12 pairs of twins leave.
+const critical_t = 2.201
 
 // What the squares of a parade's turns add up to.
 const spread = 8100
@@ -55,6 +57,11 @@ pub fn is_whole_parade(answers: [Answer]) -> Bool {
   answers.size == 24
     and answers.sum(answer => answer.pause.turn) == 0
     and answers.sum(answer => answer.pause.turn * answer.pause.turn) == spread
+    and answers.all(answer => has_twin(answer, answers))
+}
+
+pub fn has_twin(answer: Answer, answers: [Answer]) -> Bool {
+  answers.any(other => other.pause == answer.pause.twin())
 }
 
 pub fn measure(answers: [Answer]) -> Pull {
@@ -63,17 +70,13 @@ pub fn measure(answers: [Answer]) -> Pull {
   // Missing by just as much as every turn would be a drag of 8100, so each 81 is one percent.
   claim (81 * result.percent() - answers.sum(drag)).abs() <= 40
   claim result.margin_percent() >= 0
+  claim if ignores_the_head(answers) and answers.sum(drag) == 0 { result.margin_percent() == 0 }
 
   proof sum_bounds(answers, drag, -1200, 1200)
   proof sum_bounds(answers, miss, -48, 48)
   proof rounds_to_the_nearest_percent(answers.sum(drag))
-  line = Pull {
-    slope: F64(answers.sum(drag)) / F64(spread),
-    drift: F64(answers.sum(miss)) / 24.0,
-    margin: 0.0,
-  }
-
-  Pull { ..line, margin: margin_for(scatter(answers, line)) }
+  slope = F64(answers.sum(drag)) / F64(spread)
+  Pull { slope, drift: F64(answers.sum(miss)) / 24.0, margin: margin_for(scatter(answers, slope)) }
 }
 
 proof fn rounds_to_the_nearest_percent(total: Int) {
@@ -81,16 +84,45 @@ proof fn rounds_to_the_nearest_percent(total: Int) {
   claim (81 * (F64(total) / 8100.0 * 100.0).round().to_int_clamped() - total).abs() <= 40
 }
 
-// The sum of the squares of the misses' distances from the line.
-fn scatter(answers: [Answer], line: Pull) -> F64 {
-  proved require answers.size == 24, line.slope.abs() <= 4.0, line.drift.abs() <= 49.0
+// The sum of the squares of what the slope leaves unexplained. A miss that twins share can't move
+// the slope, so it adds no doubt, and only the swing between them counts.
+fn scatter(answers: [Answer], slope: F64) -> F64 {
+  proved require is_whole_parade(answers), slope.abs() <= 4.0
   claim 0.0 <= result <= 1e6
+  claim if ignores_the_head(answers) and slope == 0.0 { result == 0.0 }
+
+  distances = answers.map(answer => unexplained(swing(answer, answers), answer.pause.turn, slope))
+  sum_of_squares(distances)
+}
+
+// How many degrees further right this pick was than the pick at its twin pause.
+fn swing(answer: Answer, answers: [Answer]) -> Int {
+  require has_twin(answer, answers)
+  claim -96 <= result <= 96
+  claim if ignores_the_head(answers) and answers.has(answer) { result == 0 }
+
+  twin = answers.first_where(other => other.pause == answer.pause.twin())
+  miss(answer) - miss(twin else panic("a whole parade has every pause's twin"))
+}
+
+// Each twin accounts for half of the swing between them.
+fn unexplained(swung: Int, turn: Turn, slope: F64) -> F64 {
+  claim if -96 <= swung <= 96 and slope.abs() <= 4.0 { result.abs() <= 200.0 }
+  claim if swung == 0 and slope == 0.0 { result == 0.0 }
+
+  F64(swung) / 2.0 - slope * F64(turn)
+}
+
+fn sum_of_squares(distances: [F64]) -> F64 {
+  proved require distances.size == 24, every distance in distances { distance.abs() <= 200.0 }
+  claim 0.0 <= result <= 1e6
+  claim if distances.all(distance => distance == 0.0) { result == 0.0 }
 
   var total = 0.0
-  for i, answer in answers {
+  for i, distance in distances {
     invariant 0.0 <= total <= F64(i) * 41000.0
+    invariant if distances.all(other => other == 0.0) { total == 0.0 }
 
-    distance = F64(miss(answer)) - line.miss_at(answer.pause.turn)
     prove distance.abs() <= 200.0
     total += distance * distance
   }
@@ -100,14 +132,20 @@ fn scatter(answers: [Answer], line: Pull) -> F64 {
 
 fn margin_for(scattered: F64) -> F64 {
   proved require 0.0 <= scattered <= 1e6
-  claim 0.0 <= result <= 10.0
+  claim 0.0 <= result <= 10.0 and if scattered == 0.0 { result == 0.0 }
 
-  critical_t * (scattered / 22.0 / F64(spread)).sqrt()
+  critical_t * (scattered / 11.0 / F64(spread)).sqrt()
 }
 
 pub fn Pull.miss_at(self, turn: Int) -> F64 { @drift + @slope * F64(turn) }
 pub fn Pull.percent(self) -> Int { (@slope * 100.0).round().to_int_clamped() }
-pub fn Pull.margin_percent(self) -> Int { (@margin * 100.0).round().to_int_clamped() }
+
+pub fn Pull.margin_percent(self) -> Int {
+  claim if 0.0 <= @margin <= 10.0 { result >= 0 }
+  claim if @margin == 0.0 { result == 0 }
+
+  (@margin * 100.0).round().to_int_clamped()
+}
 
 pub type Verdict = led | tugged | unmoved | unclear | pushed
 

@@ -25,7 +25,7 @@ test "perfect picks have no pull" (seed: Int) {
 
 test "always picking the first person has no pull either" (seed: Int) {
   pull = measure(play(seed, _ => 0))
-  expect pull.slope == 0.0 and pull.verdict() is :unmoved | :unclear
+  expect pull.slope == 0.0 and pull.margin == 0.0 and pull.verdict() == :unmoved
 }
 
 test "picking whoever the nose points at is a pull of about 100%" (seed: Int) {
@@ -61,10 +61,10 @@ test "the figures match a fit that was worked out by hand" {
     }
   }
 
-  // The slope is 3 * 270 / 8100, and the scatter is 216 - 54 - 81 = 81.
+  // The slope is 3 * 270 / 8100, and twelve half swings of 3° leave a scatter of 108 - 81 = 27.
   pull = measure(answers)
   expect pull.slope.is_near(0.1, 1e-4) and pull.drift == 1.5
-  expect pull.margin.is_near(0.04422, 1e-4)
+  expect pull.margin.is_near(0.03831, 1e-4)
 }
 
 fn verdict_of(slope: F64, margin: F64) -> Verdict { Pull { slope, drift: 0.0, margin }.verdict() }
