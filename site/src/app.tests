@@ -1,5 +1,7 @@
 import test_tabs { css, open_tab, wait }
-import ./player { march_on, middle, open_parade, pick, wait_for_pause, watched_number }
+import ./player {
+  march_on, middle, open_parade, open_still_parade, pick, wait_for_pause, watched_number,
+}
 
 with test_tabs
 
@@ -41,6 +43,15 @@ test "the keyboard alone can play, and a number that nobody wears does nothing" 
   wait_for_pause(tab)
   tab.press_in(css(".spectator", text: "2"), each("enter", "space"))
   expect tab.texts(css(".spectator.picked")) == ["2"] and tab.is_focused("March on")
+}
+
+test "holding Space on a spectator picks them, and stays for the replay" {
+  tab = open_still_parade(1280, 800)
+  tab.focus(css(".spectator", text: "2"))
+  tab.key_down("space")
+  tab.key_repeat("space")
+  tab.key_up("space")
+  expect tab.texts(css(".spectator.picked")) == ["2"] and tab.count(css(".sight-line")) == 2
 }
 
 test "he moves while he marches, takes no pick until he pauses, and then holds still" {
