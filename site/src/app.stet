@@ -17,9 +17,11 @@ const picks = List.filled_by(number_keys.size, place => {
 var listener = shortcuts.Listener()
 
 fn press(event: KeyEvent) {
-  // A held Enter would otherwise go on to press the next button, and skip the replay.
+  // A held Enter or Space would otherwise go on to press the next button, and skip the replay. At
+  // the chart, Space is left to scroll.
   if event.repeat {
     if event.key == "Enter" { event.prevent_default() }
+    if event.key == " " and game.session.phase != :finished { event.prevent_default() }
     return
   }
 
