@@ -106,3 +106,11 @@ test "a spectator can be picked on the plan too" {
   tab.click(css(".marker", text: "2"))
   expect tab.texts(css(".spectator.picked")) == ["4"]
 }
+
+test "Enter marches on after the head has been turned by hand" {
+  tab = open_parade()
+  pick(tab, 1)
+  tab.type(slider, "3")
+  tab.press("enter")
+  expect tab.has_text(css(".progress"), "Pause 2 of 24")
+}
