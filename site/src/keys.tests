@@ -37,3 +37,23 @@ test "holding a key does just what one press of it does, at every step of the ga
     expect screen_after(tab, place, control, key, 3) == screen_after(tab, place, control, key, 0)
   }
 }
+
+test "at a replay, Enter marches on, whatever part of the page was last clicked" {
+  set_time_limit(120s)
+  tab = open_still_parade(1280, 800)
+  parts = ["input", ".spectator.picked", ".spectator:last-child", ".stage", ".overhead", "h1", "h2"]
+  for round, part in parts {
+    tab.press("2")
+    tab.click(css(part))
+    tab.press("enter")
+    expect tab.has_text(css(".progress"), "Pause {round + 2} of 24")
+    expect tab.is_visible("Who is he watching?")
+  }
+}
+
+test "at a replay, Enter on another button presses only that button" {
+  tab = open_still_parade(1280, 800)
+  tab.press("2")
+  for button in ["Band", "Start over", "Keep going"] { tab.press_in(button, "enter") }
+  expect tab.attribute("Band", "aria-pressed") == "true" and tab.is_visible("March on")
+}
