@@ -25,6 +25,7 @@ fn press(event: KeyEvent) {
     return
   }
 
+  if event.key == "Enter" and event.target_is_self { game.move_on() }
   if @listener.press(event, picks) is some(place) { game.pick(place) }
 }
 

@@ -14,7 +14,7 @@ pub view Crowd(round: Int, level: Level, answer: Answer?, can_pick: Bool, on.pic
       role="button"
       aria-label="{place + 1}, {spectator.person.name}"
       aria-disabled={not can_pick}
-      tabindex={if can_pick { 0 } else { -1 }}
+      tabindex={if can_pick { 0 } else { none }}
       on.click={on.pick(place)}
       on.keydown.enter.prevent={if not event.repeat { on.pick(place) }}
       on.keydown.space.prevent={if not event.repeat { on.pick(place) }}

@@ -81,6 +81,7 @@ view Review(answer: Answer) {
       aria-valuetext={words.angle(game.shown_turn)}
       value={game.shown_turn}
       on.input={game.try_turn(value)}
+      on.keydown.enter.prevent={game.move_on()}
     />
   </label>
   <button class="primary big" on.click={game.move_on()} autofocus>
