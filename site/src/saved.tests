@@ -52,6 +52,16 @@ test "the result lists each earlier parade once, with the latest first" {
   expect tab.texts(css(".earlier")) == ["Your other parades, latest first: {second}, {first}"]
 }
 
+// A browser's "Duplicate tab" copies the bookmark.
+test "a parade that's finished in a tab and in its duplicate is listed once" {
+  set_time_limit(120s)
+  (tab, duplicate) = (open_parade(), open_parade())
+  first = finish_parade(tab, 1)
+  _ = finish_parade(duplicate, 1)
+  _ = finish_parade(tab, 2)
+  expect tab.texts(css(".earlier")) == ["Your other parades, latest first: {first}"]
+}
+
 test "the seventh result pushes out the first, and no other" {
   set_time_limit(120s)
   tab = open_parade()
