@@ -156,6 +156,11 @@ pub fn Pull.verdict(self) -> Verdict {
   // The nose is blamed, or the player is called contrary, only for a pull beyond the margin.
   claim (result is :led | :tugged) == (@percent() > @margin_percent())
   claim (result == :pushed) == (@percent() < -@margin_percent())
+  claim if result is :led | :tugged { (result == :led) == (@percent() >= 30) }
+  claim if result is :unmoved | :unclear { (result == :unclear) == (@margin_percent() > 15) }
+
+  // Nobody is cleared while their figures leave room for a pull of over 30%, either way.
+  claim if result == :unmoved { @percent().abs() + @margin_percent() <= 30 }
 
   (percent, margin) = (@percent(), @margin_percent())
   if -margin <= percent <= margin {
