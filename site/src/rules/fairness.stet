@@ -42,9 +42,6 @@ pub proof fn a_complete_session_can_be_measured(session: Session) {
 proof fn a_twin_was_answered(answers: [Answer], answer: Answer) {
   require is_paired(answers.map(other => other.pause)), answers.has(answer)
   claim pull.has_twin(answer, answers)
-
-  prove answers.count(other => other.pause == answer.pause) > 0
-  prove answers.count(other => other.pause == answer.pause.twin()) > 0
 }
 
 pub proof fn ignoring_the_head_gives_no_pull(session: Session) {

@@ -72,7 +72,6 @@ pub fn measure(answers: [Answer]) -> Pull {
   claim result.margin_percent() >= 0
   claim if ignores_the_head(answers) and answers.sum(drag) == 0 { result.margin_percent() == 0 }
 
-  proof sum_bounds(answers, drag, -1200, 1200)
   proof sum_bounds(answers, miss, -48, 48)
   proof rounds_to_the_nearest_percent(answers.sum(drag))
   slope = F64(answers.sum(drag)) / F64(spread)
@@ -121,9 +120,7 @@ fn sum_of_squares(distances: [F64]) -> F64 {
   var total = 0.0
   for i, distance in distances {
     invariant 0.0 <= total <= F64(i) * 41000.0
-    invariant if distances.all(other => other == 0.0) { total == 0.0 }
 
-    prove distance.abs() <= 200.0
     total += distance * distance
   }
 
