@@ -1,0 +1,38 @@
+// Reads the result back for given picks, all on the parade with seed 5.
+import test_tabs { css, open_tab }
+import ./player { skip_to }
+import ./rules/bookmark { Bookmark }
+
+with test_tabs
+
+// Each digit is the number that a spectator wears, in the order of the pauses.
+fn result_of(digits: Str) -> List<Text> {
+  picks = digits.bytes.filter_map(digit => digit.to_digit(10)).map(number => Int(number) - 1)
+  tab = open_tab("/")
+  skip_to(tab, Bookmark { seed: 5, picks, has_moved_on: true })
+  tab.texts(css(".summary :is(.eyebrow, h2, strong, span, .meaning)"))
+}
+
+fn summary(found: Int, pull: Int, margin: Int, headline: Str, sentence: Str) -> List<Text> {
+  ["You found {found} of 24", headline, "{pull}%", "nose pull, give or take {margin}", sentence]
+}
+
+const no_lean = "Your picks showed no clear lean with his nose, or against it."
+
+const too_few = "Your picks showed no clear lean with his nose, but you found fewer than half. "
+  + "Watch his pupils, and try again."
+
+test "pressing 1 at every pause isn't blamed on the nose, and isn't praised" {
+  expect result_of("1".repeat(24)) == summary(2, 0, 0, "Not the nose’s fault", too_few)
+}
+
+test "finding 12 is enough to be nose-proof, and 11 isn't" {
+  expect result_of("24424433 32253353 75795911") == summary(12, 0, 0, "Nose-proof", no_lean)
+  expect result_of("34424433 32253353 75795911")
+    == summary(11, 1, 6, "Not the nose’s fault", too_few)
+}
+
+test "a clear lean keeps its headline, however few were found" {
+  slid = "For every 10° that he turned his head, your pick slid 9.9° the same way."
+  expect result_of("44521215 25316167 92178273") == summary(4, 99, 7, "Led by the nose", slid)
+}
