@@ -37,6 +37,18 @@ pub table headline(verdict: Verdict) -> Str {
   :pushed  => "Contrary by nature"
 }
 
+// The best headline goes to just those who found at least half, and whose figures clear them.
+pub proof fn nose_proof_is_earned(answers: [Answer]) {
+  require pull.is_whole_parade(answers)
+
+  spec fit = pull.measure(answers)
+  spec found_half =
+    2 * answers.count(answer => answer.picked == answer.pause.watched) >= answers.size
+  spec has_no_lean = fit.percent().abs() <= fit.margin_percent()
+  claim (headline(fit.verdict()) == "Nose-proof")
+    == (found_half and has_no_lean and fit.margin_percent() <= 15)
+}
+
 pub proof fn ignoring_the_head_is_never_blamed_on_it(session: Session) {
   require session.phase == :finished, fairness.ignores_the_head(session.answers)
   claim pull.is_whole_parade(session.answers)
