@@ -100,5 +100,5 @@ test "each dot has its miss and its color, and nothing runs off the chart" {
 test "always picking the same end of the crowd reads as 0%, and isn't blamed on the nose" {
   tab = open_chart(:picks_the_first)
   expect tab.texts(css(".figure strong")) == ["0%"]
-  expect tab.texts(css(".summary h2")) == ["Nose-proof"]
+  expect tab.texts(css(".summary h2")) == ["Not the nose’s fault"]
 }

@@ -19,7 +19,7 @@ pub proof fn ignoring_the_head_scores_zero(session: Session) {
   require session.phase == :finished, ignores_the_head(session.answers)
   claim is_whole_parade(session.answers)
   claim measure(session.answers).percent() == 0 and measure(session.answers).margin_percent() == 0
-  claim measure(session.answers).verdict() == :unmoved
+  claim measure(session.answers).verdict() is :unmoved | :astray
 
   a_complete_session_can_be_measured(session)
   ignoring_the_head_gives_no_pull(session)

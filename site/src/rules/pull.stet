@@ -44,6 +44,8 @@ pub data Pull {
   drift: F64,
   // Half the width of the slope's 95% confidence interval.
   margin: F64,
+  // How many of the picks were right.
+  found: Int,
 }
 
 // Student's t for 95% confidence, with the 11 degrees of freedom that 12 pairs of twins leave.
@@ -70,12 +72,18 @@ pub fn measure(answers: [Answer]) -> Pull {
   // Missing by just as much as every turn would be a drag of 8100, so each 81 is one percent.
   claim (81 * result.percent() - answers.sum(drag)).abs() <= 40
   claim result.margin_percent() >= 0
+  claim result.found == answers.count(answer => answer.picked == answer.pause.watched)
   claim if ignores_the_head(answers) and answers.sum(drag) == 0 { result.margin_percent() == 0 }
 
   proof sum_bounds(answers, miss, -48, 48)
   proof rounds_to_the_nearest_percent(answers.sum(drag))
   slope = F64(answers.sum(drag)) / F64(spread)
-  Pull { slope, drift: F64(answers.sum(miss)) / 24.0, margin: margin_for(scatter(answers, slope)) }
+  Pull {
+    slope,
+    drift: F64(answers.sum(miss)) / 24.0,
+    margin: margin_for(scatter(answers, slope)),
+    found: answers.count(answer => answer.is_right()),
+  }
 }
 
 proof fn rounds_to_the_nearest_percent(total: Int) {
@@ -144,7 +152,7 @@ pub fn Pull.margin_percent(self) -> Int {
   (@margin * 100.0).round().to_int_clamped()
 }
 
-pub type Verdict = led | tugged | unmoved | unclear | pushed
+pub type Verdict = led | tugged | unmoved | astray | unclear | pushed
 
 // This goes by the rounded figures, so that it agrees with what the player reads.
 pub fn Pull.verdict(self) -> Verdict {
@@ -154,14 +162,18 @@ pub fn Pull.verdict(self) -> Verdict {
   claim (result is :led | :tugged) == (@percent() > @margin_percent())
   claim (result == :pushed) == (@percent() < -@margin_percent())
   claim if result is :led | :tugged { (result == :led) == (@percent() >= 30) }
-  claim if result is :unmoved | :unclear { (result == :unclear) == (@margin_percent() > 15) }
+  claim if result is :unmoved | :astray | :unclear {
+    (result == :unclear) == (@margin_percent() > 15)
+  }
+
+  claim if result is :unmoved | :astray { (result == :unmoved) == (@found >= 12) }
 
   // Nobody is cleared while their figures leave room for a pull of over 30%, either way.
   claim if result == :unmoved { @percent().abs() + @margin_percent() <= 30 }
 
   (percent, margin) = (@percent(), @margin_percent())
   if -margin <= percent <= margin {
-    return if margin > 15 { :unclear } else { :unmoved }
+    return if margin > 15 { :unclear } else if @found >= 12 { :unmoved } else { :astray }
   }
 
   if percent < 0 { :pushed } else if percent < 30 { :tugged } else { :led }

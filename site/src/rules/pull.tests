@@ -20,12 +20,15 @@ test "a miss leans toward the nose if it's on the side that the head turned to" 
 
 test "perfect picks have no pull" (seed: Int) {
   pull = measure(play(seed, pause => pause.watched))
-  expect pull == Pull { slope: 0.0, drift: 0.0, margin: 0.0 } and pull.verdict() == :unmoved
+  expect pull == Pull { slope: 0.0, drift: 0.0, margin: 0.0, found: 24 }
+    and pull.verdict() == :unmoved
 }
 
 test "always picking the first person has no pull either" (seed: Int) {
   pull = measure(play(seed, _ => 0))
-  expect pull.slope == 0.0 and pull.margin == 0.0 and pull.verdict() == :unmoved
+  expect pull.slope == 0.0 and pull.margin == 0.0
+  by_luck = Parade(seed).pauses.count(pause => pause.watched == 0)
+  expect pull.verdict() == if by_luck >= 12 { :unmoved } else { :astray }
 }
 
 test "picking whoever the nose points at is a pull of about 100%" (seed: Int) {
@@ -67,7 +70,9 @@ test "the figures match a fit that was worked out by hand" {
   expect pull.margin.is_near(0.03831, 1e-4)
 }
 
-fn verdict_of(slope: F64, margin: F64) -> Verdict { Pull { slope, drift: 0.0, margin }.verdict() }
+fn verdict_of(slope: F64, margin: F64, found: Int = 12) -> Verdict {
+  Pull { slope, drift: 0.0, margin, found }.verdict()
+}
 
 expect verdict_of(0.30, 0.10) == :led
 expect verdict_of(0.29, 0.10) == :tugged
@@ -78,3 +83,7 @@ expect verdict_of(0.11, 0.10) == :tugged
 expect verdict_of(-0.10, 0.10) == :unmoved
 expect verdict_of(0.0, 0.15) == :unmoved
 expect verdict_of(0.0, 0.16) == :unclear
+expect verdict_of(0.10, 0.10, found: 11) == :astray
+expect verdict_of(0.35, 0.40, found: 0) == :unclear
+expect verdict_of(0.11, 0.10, found: 0) == :tugged
+expect verdict_of(-0.11, 0.10, found: 0) == :pushed

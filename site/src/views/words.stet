@@ -33,6 +33,7 @@ pub table headline(verdict: Verdict) -> Str {
   :led     => "Led by the nose"
   :tugged  => "A gentle tug"
   :unmoved => "Nose-proof"
+  :astray  => "Not the nose’s fault"
   :unclear => "Too scattered to call"
   :pushed  => "Contrary by nature"
 }
@@ -52,7 +53,8 @@ pub proof fn nose_proof_is_earned(answers: [Answer]) {
 pub proof fn ignoring_the_head_is_never_blamed_on_it(session: Session) {
   require session.phase == :finished, fairness.ignores_the_head(session.answers)
   claim pull.is_whole_parade(session.answers)
-  claim headline(pull.measure(session.answers).verdict()) == "Nose-proof"
+  claim headline(pull.measure(session.answers).verdict())
+    == if session.score() >= 12 { "Nose-proof" } else { "Not the nose’s fault" }
 
   fairness.ignoring_the_head_scores_zero(session)
 }
@@ -63,6 +65,8 @@ pub fn meaning(fit: Pull) -> Text {
     :led | :tugged => "{shift} the same way."
     :pushed => "{shift} the other way. You may be reading where the pupils sit in their sockets."
     :unmoved => "Your picks showed no clear lean with his nose, or against it."
+    :astray => "Your picks showed no clear lean with his nose, but you found fewer than half. "
+      + "Watch his pupils, and try again."
     :unclear =>
       "Your picks varied too much to tell a pull from luck. Try again, and take your time."
   }
