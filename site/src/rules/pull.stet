@@ -168,8 +168,10 @@ pub fn Pull.verdict(self) -> Verdict {
 
   claim if result is :unmoved | :astray { (result == :unmoved) == (@found >= 12) }
 
-  // Nobody is cleared while their figures leave room for a pull of over 30%, either way.
-  claim if result == :unmoved { @percent().abs() + @margin_percent() <= 30 }
+  // The nose is never cleared while the figures leave room for a pull of over 20%, either way.
+  claim if result is :unmoved | :astray {
+    -20 <= @percent() - @margin_percent() and @percent() + @margin_percent() <= 20
+  }
 
   (percent, margin) = (@percent(), @margin_percent())
   if -margin <= percent <= margin {

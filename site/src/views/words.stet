@@ -47,7 +47,7 @@ pub proof fn nose_proof_is_earned(answers: [Answer]) {
     2 * answers.count(answer => answer.picked == answer.pause.watched) >= answers.size
   spec has_no_lean = fit.percent().abs() <= fit.margin_percent()
   claim (headline(fit.verdict()) == "Nose-proof")
-    == (found_half and has_no_lean and fit.margin_percent() <= 15)
+    == (found_half and has_no_lean and fit.percent().abs() + fit.margin_percent() <= 20)
 }
 
 pub proof fn ignoring_the_head_is_never_blamed_on_it(session: Session) {
