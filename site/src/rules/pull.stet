@@ -163,7 +163,7 @@ pub fn Pull.verdict(self) -> Verdict {
   claim (result == :pushed) == (@percent() < -@margin_percent())
   claim if result is :led | :tugged { (result == :led) == (@percent() >= 30) }
   claim if result is :unmoved | :astray | :unclear {
-    (result == :unclear) == (@margin_percent() > 15)
+    (result == :unclear) == (@percent().abs() + @margin_percent() > 20)
   }
 
   claim if result is :unmoved | :astray { (result == :unmoved) == (@found >= 12) }
@@ -175,7 +175,8 @@ pub fn Pull.verdict(self) -> Verdict {
 
   (percent, margin) = (@percent(), @margin_percent())
   if -margin <= percent <= margin {
-    return if margin > 15 { :unclear } else if @found >= 12 { :unmoved } else { :astray }
+    if percent.abs() > 20 - margin { return :unclear }
+    return if @found >= 12 { :unmoved } else { :astray }
   }
 
   if percent < 0 { :pushed } else if percent < 30 { :tugged } else { :led }

@@ -82,7 +82,11 @@ expect verdict_of(0.35, 0.40) == :unclear
 expect verdict_of(0.11, 0.10) == :tugged
 expect verdict_of(-0.10, 0.10) == :unmoved
 expect verdict_of(0.0, 0.15) == :unmoved
-expect verdict_of(0.0, 0.16) == :unclear
+expect verdict_of(0.0, 0.20) == :unmoved
+expect verdict_of(0.0, 0.21) == :unclear
+expect verdict_of(0.10, 0.11) == :unclear
+expect verdict_of(-0.10, 0.11) == :unclear
+expect verdict_of(0.044, 0.164) == :unmoved  // The player reads 4 and 16.
 expect verdict_of(0.10, 0.10, found: 11) == :astray
 expect verdict_of(0.35, 0.40, found: 0) == :unclear
 expect verdict_of(0.11, 0.10, found: 0) == :tugged
