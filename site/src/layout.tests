@@ -24,3 +24,41 @@ test "on a sideways phone, a pause's replay opens with its words in view" {
   tab.press("escape")
   expect tab.count(css("dialog")) == 0
 }
+
+// The shortest is a small sideways phone, less its browser's bars.
+const windows = [
+  (568, 230), (568, 320), (667, 375), (844, 390), (320, 480), (390, 700), (1280, 400), (1280, 800),
+]
+
+test "every dialog opens at its top in any window, however it was last left" {
+  set_time_limit(120s)
+  (width, height) = each(windows)
+  tab = open_still_parade(width, height)
+  tab.click("Start over")
+  expect is_in_view(tab, "h2", height) and is_in_view(tab, "p", height)
+
+  skip_to(tab, after(24))
+  for (pause, closing_key) in [(3, none), (3, some("escape")), (24, some("enter"))] {
+    tab.click("Replay {pause}")
+    expect is_in_view(tab, "h2", height) and is_in_view(tab, "p", height)
+    heading = tab.bounding_box(css("dialog h2"))
+    tab.scroll_by(css("dialog"), 0.0, -1000.0)
+    expect tab.bounding_box(css("dialog h2")) == heading
+
+    tab.scroll_by(css("dialog"), 0.0, 1000.0)
+    if closing_key is some(key) { tab.press(key) } else { tab.click("Close") }
+    expect tab.count(css("dialog")) == 0
+  }
+}
+
+test "the result opens with its score and its headline in view, in any window" {
+  set_time_limit(120s)
+  (width, height) = each(windows)
+  tab = open_still_parade(width, height)
+  skip_to(tab, after(23))
+  tab.press("1")
+  tab.click("See your chart")
+  for box in tab.bounding_boxes(css(".summary :is(.eyebrow, h2)")) {
+    expect box.y >= 0.0 and box.y + box.height <= F64(height)
+  }
+}
