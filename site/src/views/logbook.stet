@@ -59,12 +59,15 @@ view Flashback(session: Session, round: Int, on.close) {
   live head = session.parade.head_at(round)
 
   <dialog.Dialog class="flashback" aria-label="Pause {round + 1}" on.close={on.close()}>
-    <h2>{words.outcome(round, @answer)}</h2>
+    // A dialog opens scrolled to its first control, so that has to be at the top.
+    <div class="top">
+      <h2>{words.outcome(round, @answer)}</h2>
+      <button type="button" on.click={on.close()}>"Close"</button>
+    </div>
     <p class="explanation">{words.explanation(@answer)}</p>
     <div class="pictures">
       <mayor.Portrait head={@head} pose={Pose.at(@answer.pause)}/>
       <overhead.Replay round={round} answer={@answer} head={@head} pose={Pose.at(@answer.pause)}/>
     </div>
-    <button type="button" on.click={on.close()}>"Close"</button>
   </dialog.Dialog>
 }

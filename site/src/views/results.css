@@ -1,6 +1,6 @@
 .results { display: grid; grid-template-columns: minmax(0, 2fr) minmax(0, 3fr); gap: 1.5rem 2.5rem; padding: 1.75rem 2rem; border-radius: 1rem; background: var(--paper) }
-.summary { display: grid; gap: 0.9rem; align-content: center; justify-items: start; outline: none; scroll-margin-top: 10rem }
-h2 { font-size: 2.3rem; line-height: 1.1 }
+.summary { display: grid; gap: 0.9rem; align-content: center; justify-items: start }
+h2 { font-size: 2.3rem; line-height: 1.1; outline: none; scroll-margin-top: 10rem }
 .figure { display: flex; flex-wrap: wrap; align-items: baseline; gap: 0 0.75rem }
 strong { color: var(--nose-line); font-size: 4.5rem; font-weight: 800; line-height: 1 }
 .meaning { font-size: 1.1rem }

@@ -13,9 +13,9 @@ pub view Results() {
   live earlier = saved.other_pulls(game.session.seed).map(percent => "{percent}%").join(", ")
 
   <article class="results">
-    <section class="summary" tabindex="-1" aria-label="Your result" autofocus>
+    <section class="summary" aria-label="Your result">
       <p class="eyebrow">"You found {game.session.score()} of {pause_count}"</p>
-      <h2>{words.headline(@fit.verdict())}</h2>
+      <h2 tabindex="-1" autofocus>{words.headline(@fit.verdict())}</h2>
       <p class="figure">
         <strong>"{@fit.percent()}%"</strong>
         <span>"nose pull, give or take {@fit.margin_percent()}"</span>
