@@ -62,3 +62,13 @@ test "the result opens with its score and its headline in view, in any window" {
     expect box.y >= 0.0 and box.y + box.height <= F64(height)
   }
 }
+
+test "at pause 18, Band is on the same row as Start over, and the page doesn't scroll sideways" {
+  tab = open_still_parade(1280, 375)
+  skip_to(tab, after(17))
+  for width in [320, 568, 667, 740, 1280] {
+    tab.resize(width, 375)
+    expect tab.bounding_box("Band").y == tab.bounding_box("Start over").y
+    expect not tab.overflows_horizontally(css("html"))
+  }
+}
