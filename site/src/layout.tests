@@ -1,5 +1,5 @@
 // Measures where things are, in windows of many sizes.
-import test_tabs { BrowserTab, css }
+import test_tabs { BrowserTab, css, open_blank_tab }
 import ./player { open_still_parade, skip_to }
 import ./rules/bookmark { Bookmark }
 
@@ -70,5 +70,29 @@ test "at pause 18, Band is on the same row as Start over, and the page doesn't s
     tab.resize(width, 375)
     expect tab.bounding_box("Band").y == tab.bounding_box("Start over").y
     expect not tab.overflows_horizontally(css("html"))
+  }
+}
+
+// A touch screen gets larger buttons, and a tall window a wider row of flags.
+test "from 320 pixels up, the title and both buttons share a row, and nothing overlaps or spills" {
+  set_time_limit(120s)
+  tab = open_blank_tab()
+  (is_touched, height) = (each(false, true), each(375, 800))
+  if is_touched { tab.add_touch_screen() }
+  tab.set_reduced_motion(true)
+  tab.visit("/")
+  skip_to(tab, after(17))
+  for width in 320..=1280 by 8 {
+    tab.resize(width, height)
+    boxes = tab.bounding_boxes(css(".masthead > *"))
+    [title, _, start_over, band] = boxes else panic("the masthead has four parts")
+    expect band.y == start_over.y and 0.0 <= band.x - start_over.x - start_over.width <= 16.0
+    expect band.y < title.y + title.height / 2.0 < band.y + band.height
+    expect boxes.all(box => boxes.count(other => other.overlaps(box)) == 1)
+    expect not tab.overflows_horizontally(css("html, .masthead, .masthead > *"))
+
+    // Nothing else takes the mayor's height instead. Only a narrow window has a second row.
+    expect title.height <= 44.0
+    if width >= 640 { expect tab.bounding_box(css(".masthead")).height <= 64.0 }
   }
 }
