@@ -29,6 +29,7 @@ The proofs are about whole degrees, the order of play, what's saved and the resu
 | A reload keeps your place. | Any session's bookmark reads back from JSON, and opens with the same parade, picks, pause and screen, except that a march opens at its end. Opening a bookmark never makes up a pick. | The page saves the bookmark at each step, and opens it as it loads. Each tab has its own, and the game still plays if storage is damaged or full. |
 | Your last six results are remembered. | Adding a new parade's result puts it first, and keeps just the five before it, in order. A parade that's already listed keeps its first result, and isn't listed again. | A parade is added at its last pick, tabs share the list, and the others are shown beside your result. |
 | The result and its replays open at their top. | | In eight windows, from 568 by 230 up, the result's score and headline are in view, and so are a replay's heading and sentence. Escape and "Close" close a replay. |
+| "Band" stays beside "Start over". | | At pause 18, at every eighth width from 320 to 1280, with a mouse or a touch screen, nothing in the masthead overlaps and the page doesn't scroll sideways. Where room is short, the title takes two lines. |
 
 Two conditions are checked at run time: that the pull is measured on a whole parade, and that its margin isn't negative. Both are proved of every complete session. Nothing proves that the page never panics. The build checks that its code makes no request and has no link or picture address to send data in (package.stet), though that doesn't cover the style sheets.
 

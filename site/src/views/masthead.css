@@ -1,5 +1,6 @@
 .masthead { display: flex; flex-wrap: wrap; align-items: center; gap: 0 0.5rem; min-height: 4rem; padding: 0.5rem 0.25rem; color: var(--paper) }
-h1 { flex: 1; color: inherit; font-size: clamp(1.1rem, 2.4vw, 1.9rem); white-space: nowrap }
+/* The title takes what room is left, and wraps so that the buttons don't have to. */
+h1 { flex: 1; color: inherit; font-size: clamp(1.1rem, 2.4vw, 1.9rem) }
 button { color: inherit }
 button:is(:hover, [aria-pressed="true"]) { background: #fff2 }
 
