@@ -35,18 +35,14 @@ Two conditions are checked at run time: that the pull is measured on a whole par
 
 ## Choices that the brief left open
 
-- The eyes are on one spectator from the pause until you march on. In between they sweep along the crowd, both aimed at one point. As one head rolls off and the next rolls on, there's a moment with no eyes on the stage.
+- The eyes are on one spectator from the pause until you march on. In between they sweep along the crowd, both aimed at one point. As one head rolls off and the next rolls on, there's a moment with no eyes on the stage, and that's fine.
 - A reload during a march goes straight to the pause that he was marching to. It also puts the replay's slider back, and hushes the band. Before the first march, it may deal a new parade.
 - Left and right are always yours, and not the mayor's. Angles are measured from the middle of his head, as seen from above.
 - The pull is the slope of your misses against his turns. At 0% the nose had no effect, at 100% you picked whoever it pointed at, and below zero you leaned against it. "Give or take" is a 95% interval, and a rough one, since you can only miss by whole spectators and not past the end of the crowd. It compares your two picks for each look, so a miss that you make both times adds no doubt.
-- The gaps between spectators were chosen by eye, and haven't been tried on a group of people. The replays also teach you as you go, so this is a game and not a lab test.
-
-## Questions for the owner
-
-- Should closing the tab keep a parade? Today each tab has its own, which goes with it. Keeping one for the browser would mean that two tabs share it.
-- Should "Start over" at the last replay forget the result? Today it's remembered from the 24th pick, even if its chart is never seen.
-- Are the gaps of 12°, 8° and 6° right? It takes people to say whether they're wide enough. They also hide a small pull: a very steady player with a true pull of 10% seldom misses by a whole spectator, and reads about 2%.
-- Are the cork and the tomato different enough? At a 25° turn they share 77% of their outline, and it's the cork's flat end and nostrils that tell them apart.
+- The gaps of 12°, 8° and 6° were chosen by eye, and haven't been tried on a group of people. They hide a small pull: a very steady player with a true pull of 10% seldom misses by a whole spectator, and reads about 2%. The replays also teach you as you go, so this is a game and not a lab test.
+- Each tab has its own parade, and closing the tab ends it, since a parade takes only a few minutes.
+- A parade counts from its 24th pick, so "Start over" at the last replay keeps the result.
+- The cork and the tomato count as different noses. At a 25° turn they share 77% of their outline, and the cork's flat end and nostrils tell them apart.
 
 ## The code
 
