@@ -24,7 +24,7 @@ The proofs are about whole degrees, the order of play, what's saved and the resu
 | Each head is new. | A head stays for four pauses, and its kinds of sockets, pupils and nose come at no other pause. That's about the kinds' names. | The kinds look different: at each of the eight turns, no two share more than three quarters of their area. For noses, that compares the lit part. |
 | A pick counts once. | A pick is taken just when he's waiting for one and someone stands there. Each pause gets one answer, and none is skipped. | The controls. |
 | The chart measures the pull. | The percentage is the sum of each miss times its turn, over the sum of the turns' squares, to the nearest percent. The verdict says that you leaned with the nose, or against it, just when that's beyond the margin on that side. It calls a pull strong from 30%, however few you found. | The margin's size: for each of 18 kinds of simulated player, it reaches their average pull in about 95% of parades. The wording. Showing the figures, the chart, the gallery and the table. |
-| "Nose-proof" has to be earned. | You get it just when you found at least 12 of the 24, showed no clear lean, and your pull, without its sign, and your margin add up to 20 or less. With no clear lean, a larger sum is "Too scattered to call", and otherwise finding fewer than 12 is "Not the nose’s fault". All of this goes by the rounded figures that you read. | The page shows each headline with its sentence. |
+| "Nose-proof" has to be earned. | You get it just when you found at least 12 of the 24, showed no clear lean, and your pull, without its sign, and your margin add up to 20 or less. With no clear lean, a larger sum is "Too scattered to call", and otherwise finding fewer than 12 is "Not the nose’s fault". All of this goes by the rounded figures that you read. | Showing the headline, and the sentence that goes with it. |
 | It doesn't blame the nose unfairly. | Each look comes as often with the head turned left as right. If you always give the same look the same answer, however wrong, you get 0%, give or take 0, and your headline is "Nose-proof", or "Not the nose’s fault" if you found fewer than 12. | The page shows that percentage and headline. |
 | A reload keeps your place. | Any session's bookmark reads back from JSON, and opens with the same parade, picks, pause and screen, except that a march opens at its end. Opening a bookmark never makes up a pick. | The page saves the bookmark at each step, and opens it as it loads. Each tab has its own, and the game still plays if storage is damaged or full. |
 | Your last six results are remembered. | Adding a new parade's result puts it first, and keeps just the five before it, in order. A parade that's already listed keeps its first result, and isn't listed again. | A parade is added at its last pick, tabs share the list, and the others are shown beside your result. |

@@ -46,8 +46,12 @@ pub proof fn nose_proof_is_earned(answers: [Answer]) {
   spec found_half =
     2 * answers.count(answer => answer.picked == answer.pause.watched) >= answers.size
   spec has_no_lean = fit.percent().abs() <= fit.margin_percent()
-  claim (headline(fit.verdict()) == "Nose-proof")
-    == (found_half and has_no_lean and fit.percent().abs() + fit.margin_percent() <= 20)
+  spec is_cleared = has_no_lean and fit.percent().abs() + fit.margin_percent() <= 20
+  claim (headline(fit.verdict()) == "Nose-proof") == (is_cleared and found_half)
+
+  // Anyone else with no clear lean is told what they lacked.
+  claim (headline(fit.verdict()) == "Not the nose’s fault") == (is_cleared and not found_half)
+  claim (headline(fit.verdict()) == "Too scattered to call") == (has_no_lean and not is_cleared)
 }
 
 pub proof fn ignoring_the_head_is_never_blamed_on_it(session: Session) {
