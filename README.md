@@ -2,7 +2,7 @@
 
 A giant papier-mâché mayor nods down the street, his head and his eyeballs turning separately. When he pauses, pick the spectator he's looking at. After 24 pauses, with six heads and three ever tighter crowds, a chart shows how far his nose dragged your picks.
 
-Click or tap a spectator, or press their number, and press Enter to march on. After each pick, an overhead replay shows the sight lines, and a slider turns his head while his gaze stays put. A reload keeps your place, and the browser remembers your last six results. Nothing is sent anywhere.
+Click or tap a spectator, or press their number, and press Enter to march on. After each pick, an overhead replay shows the sight lines, and a slider turns his head while his gaze stays put. The numbers on the overhead plan take a pick too, wherever they're at least 24 pixels apart. Each pick's flag is shown beside its outcome, with what its color means. On the result, a replay steps to the previous pause, the next or its twin, and doesn't wrap around. A reload keeps your place, and the browser remembers your last six results. Nothing is sent anywhere.
 
     stet run --watch     # serves the page on port 8080
     stet test            # needs Node 22.15 or later, and Chromium
@@ -10,6 +10,16 @@ Click or tap a spectator, or press their number, and press Enter to march on. Af
     stet prove
 
 The page is HTML and SVG, written in Stet. Stet's pages are experimental, and this one has only been tried in Chromium.
+
+## Your record
+
+One parade is a rough measure, so "Your record" adds up the last six. Its button is on the welcome screen and the result whenever a parade is remembered. It has one verdict, a chart with the oldest parade at the left, and a list with the latest first.
+
+- The verdict comes from just the counted parades on the list, each whole and once, in whatever order you played them. A record of one parade gives that parade's own figures and headline.
+- The pull, the margin and the headline are worked out as for one parade, over all the picks. Halves round away from zero, and twins always come from the same parade. So if within each parade you give the same look the same answer, your record says 0%, give or take 0.
+- A result from before there was a record, or one whose saved picks don't make a whole parade, keeps its place among the six but isn't counted.
+- "Open" shows a parade's result again. Looking changes nothing that's saved, and a reload returns to your welcome screen or your own result.
+- "Forget" and "Forget all" ask first. A reload never brings a parade back, and no tab loses its place.
 
 ## The rules that it keeps
 
