@@ -37,9 +37,13 @@ pub fn drag(answer: Answer) -> Int {
   answer.pause.turn * miss(answer)
 }
 
+// How many parades can be measured together.
+pub type ParadeCount = Int where 1 <= it <= 6
+
 pub data Pull {
-  // Degrees of miss for each degree of turn.
-  slope: F64,
+  parades: ParadeCount,
+  // The sum of each miss times its turn.
+  dragged: Int,
   // The average miss, which is a habit of picking to one side, whatever the head does.
   drift: F64,
   // Half the width of the slope's 95% confidence interval.
@@ -48,13 +52,14 @@ pub data Pull {
   found: Int,
 }
 
-// Student's t for 95% confidence, with the 11 degrees of freedom that 12 pairs of twins leave.
-const critical_t = 2.201
+// Student's t for 95% confidence, for one parade to six. Each has 12 pairs of twins, and there's
+// one degree of freedom fewer than there are pairs.
+const critical_t = [2.201, 2.069, 2.030, 2.012, 2.001, 1.994]
 
 // What the squares of a parade's turns add up to.
 const spread = 8100
 
-// A whole parade's turns add up to zero, which makes the sums in `measure` simple.
+// A whole parade's turns add up to zero, which makes the sums in `combine` simple.
 pub fn is_whole_parade(answers: [Answer]) -> Bool {
   answers.size == 24
     and answers.sum(answer => answer.pause.turn) == 0
@@ -75,31 +80,35 @@ pub fn measure(answers: [Answer]) -> Pull {
   claim result.found == answers.count(answer => answer.picked == answer.pause.watched)
   claim if ignores_the_head(answers) and answers.sum(drag) == 0 { result.margin_percent() == 0 }
 
-  proof sum_bounds(answers, miss, -48, 48)
-  proof rounds_to_the_nearest_percent(answers.sum(drag))
-  slope = F64(answers.sum(drag)) / F64(spread)
+  combine([answers])
+}
+
+// One pull over several parades. Every sum is of whole numbers, so their order can't matter.
+pub fn combine(parades: [List<Answer>]) -> Pull {
+  require 1 <= parades.size <= 6, parades.all(answers => is_whole_parade(answers))
+  claim result.margin_percent() >= 0
+
+  count = parades.size
+  dragged = parades.sum(answers => answers.sum(drag))
   Pull {
-    slope,
-    drift: F64(answers.sum(miss)) / 24.0,
-    margin: margin_for(scatter(answers, slope)),
-    found: answers.count(answer => answer.is_right()),
+    parades: count,
+    dragged,
+    drift: F64(parades.sum(answers => answers.sum(miss))) / F64(24 * count),
+    margin: margin_for(parades.sum(answers => scatter(answers, dragged, count)), count),
+    found: parades.sum(answers => answers.count(answer => answer.is_right())),
   }
 }
 
-proof fn rounds_to_the_nearest_percent(total: Int) {
-  require -28800 <= total <= 28800
-  claim (81 * (F64(total) / 8100.0 * 100.0).round().to_int_clamped() - total).abs() <= 40
-}
+// The sum of the squares of what the combined slope leaves unexplained in one parade. A miss that
+// twins share can't move the slope, so it adds no doubt, and only the swing between them counts.
+fn scatter(answers: [Answer], dragged: Int, parades: ParadeCount) -> Int {
+  proved require is_whole_parade(answers)
+  claim result >= 0
+  claim if ignores_the_head(answers) and dragged == 0 { result == 0 }
 
-// The sum of the squares of what the slope leaves unexplained. A miss that twins share can't move
-// the slope, so it adds no doubt, and only the swing between them counts.
-fn scatter(answers: [Answer], slope: F64) -> F64 {
-  proved require is_whole_parade(answers), slope.abs() <= 4.0
-  claim 0.0 <= result <= 1e6
-  claim if ignores_the_head(answers) and slope == 0.0 { result == 0.0 }
-
-  distances = answers.map(answer => unexplained(swing(answer, answers), answer.pause.turn, slope))
-  sum_of_squares(distances)
+  answers.sum(answer => {
+    unexplained_squared(swing(answer, answers), answer.pause.turn, dragged, parades)
+  })
 }
 
 // How many degrees further right this pick was than the pick at its twin pause.
@@ -112,41 +121,45 @@ fn swing(answer: Answer, answers: [Answer]) -> Int {
   miss(answer) - miss(twin else panic("a whole parade has every pause's twin"))
 }
 
-// Each twin accounts for half of the swing between them.
-fn unexplained(swung: Int, turn: Turn, slope: F64) -> F64 {
-  claim if -96 <= swung <= 96 and slope.abs() <= 4.0 { result.abs() <= 200.0 }
-  claim if swung == 0 and slope == 0.0 { result == 0.0 }
+// Each twin accounts for half of the swing between them, and the slope explains `slope * turn` of
+// that. To keep the rest whole, it's counted in steps, with `2 * spread * parades` to a degree.
+fn unexplained_squared(swung: Int, turn: Turn, dragged: Int, parades: ParadeCount) -> Int {
+  claim result >= 0 and if swung == 0 and dragged == 0 { result == 0 }
 
-  F64(swung) / 2.0 - slope * F64(turn)
+  steps = swung * spread * parades - 2 * dragged * turn
+  steps * steps
 }
 
-fn sum_of_squares(distances: [F64]) -> F64 {
-  proved require distances.size == 24, every distance in distances { distance.abs() <= 200.0 }
-  claim 0.0 <= result <= 1e6
-  claim if distances.all(distance => distance == 0.0) { result == 0.0 }
+fn margin_for(scattered: Int, parades: ParadeCount) -> F64 {
+  proved require scattered >= 0
+  claim result >= 0.0 and if scattered == 0 { result == 0.0 }
 
-  var total = 0.0
-  for i, distance in distances {
-    invariant 0.0 <= total <= F64(i) * 41000.0
-
-    total += distance * distance
-  }
-
-  total
+  steps = (F64(scattered) / F64(12 * parades - 1) / F64(spread * parades)).sqrt()
+  critical_t[parades - 1] * steps / F64(2 * spread * parades)
 }
 
-fn margin_for(scattered: F64) -> F64 {
-  proved require 0.0 <= scattered <= 1e6
-  claim 0.0 <= result <= 10.0 and if scattered == 0.0 { result == 0.0 }
+pub fn Pull.picks(self) -> Int { 24 * @parades }
 
-  critical_t * (scattered / 11.0 / F64(spread)).sqrt()
+// Degrees of miss for each degree of turn.
+pub fn Pull.slope(self) -> F64 { F64(@dragged) / F64(spread * @parades) }
+
+pub fn Pull.miss_at(self, turn: Int) -> F64 { @drift + @slope() * F64(turn) }
+
+// This doesn't round the slope, since a float can fall just short of a half, as 0.145 * 100 does.
+pub fn Pull.percent(self) -> Int {
+  // It's the nearest percent, and of two that are as near, the one further from zero.
+  spec squares = 8100 * @parades
+  spec error = (result * squares - 100 * @dragged).abs()
+  claim 2 * error <= squares
+  claim if 2 * error == squares { (result * squares).abs() > (100 * @dragged).abs() }
+
+  one_percent = spread / 100 * @parades
+  size = (2 * @dragged.abs() + one_percent) / (2 * one_percent)
+  if @dragged < 0 { -size } else { size }
 }
-
-pub fn Pull.miss_at(self, turn: Int) -> F64 { @drift + @slope * F64(turn) }
-pub fn Pull.percent(self) -> Int { (@slope * 100.0).round().to_int_clamped() }
 
 pub fn Pull.margin_percent(self) -> Int {
-  claim if 0.0 <= @margin <= 10.0 { result >= 0 }
+  claim if @margin >= 0.0 { result >= 0 }
   claim if @margin == 0.0 { result == 0 }
 
   (@margin * 100.0).round().to_int_clamped()
@@ -166,7 +179,7 @@ pub fn Pull.verdict(self) -> Verdict {
     (result == :unclear) == (@percent().abs() + @margin_percent() > 20)
   }
 
-  claim if result is :unmoved | :astray { (result == :unmoved) == (@found >= 12) }
+  claim if result is :unmoved | :astray { (result == :unmoved) == (@found >= 12 * @parades) }
 
   // The nose is never cleared while the figures leave room for a pull of over 20%, either way.
   claim if result is :unmoved | :astray {
@@ -176,7 +189,7 @@ pub fn Pull.verdict(self) -> Verdict {
   (percent, margin) = (@percent(), @margin_percent())
   if -margin <= percent <= margin {
     if percent.abs() > 20 - margin { return :unclear }
-    return if @found >= 12 { :unmoved } else { :astray }
+    return if @found >= @picks() / 2 { :unmoved } else { :astray }
   }
 
   if percent < 0 { :pushed } else if percent < 30 { :tugged } else { :led }

@@ -15,7 +15,7 @@ fn y_of(miss: F64, range: Int) -> F64 { -miss / F64(range) * half_height }
 
 fn range_for(answers: [Answer], fit: Pull) -> Int {
   widest_miss = answers.map(answer => pull.miss(answer).abs()).max() else 0
-  widest_band = fit.drift.abs() + (fit.slope.abs() + fit.margin) * F64(reach)
+  widest_band = fit.drift.abs() + (fit.slope().abs() + fit.margin) * F64(reach)
   max(max(widest_miss, widest_band.ceil().to_int_clamped()), 1).ceil_div(12) * 12
 }
 

@@ -1,5 +1,6 @@
 fn summary(slope: F64, margin: F64, found: Int = 12) -> Text {
-  fit = Pull { slope, drift: 0.0, margin, found }
+  dragged = (slope * 8100.0).round().to_int_clamped()
+  fit = Pull { parades: 1, dragged, drift: 0.0, margin, found }
   "{headline(fit.verdict())}: {meaning(fit)}"
 }
 
