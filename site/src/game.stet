@@ -3,7 +3,7 @@ import ./band
 import ./model/march
 import ./model/pose { Pose }
 import ./rules/parade { pauses_per_head }
-import ./rules/pull
+import ./rules/scores { Score }
 import ./rules/session { Session }
 import ./saved
 
@@ -56,9 +56,7 @@ pub fn pick(place: Int) {
   if not @session.pick(place) { return }
   band.play(if place == @session.pause().watched { :fanfare } else { :groan })
   save()
-  if @session.is_complete() {
-    saved.add_score(@session.seed, pull.measure(@session.answers).percent())
-  }
+  if @session.is_complete() { saved.add_score(Score.of(@session)) }
 }
 
 pub fn try_turn(degrees: Int) { @tried_turn = degrees }

@@ -13,9 +13,7 @@ live results = storage.slot("scores", List<Score>(), shows_notice: false)
 pub fn last_place() -> Session? { @place.found.map(found => found.open()) }
 pub fn keep_place(session: Session) { @place.set(Bookmark.at(session)) }
 
-pub fn add_score(seed: Int, percent: Int) {
-  @results.change(it => scores.remember(edit it, Score { seed, percent }))
-}
+pub fn add_score(score: Score) { @results.change(it => scores.remember(edit it, score)) }
 
 // The pulls of the parades other than this one, with the latest first.
 pub fn other_pulls(seed: Int) -> List<Int> {

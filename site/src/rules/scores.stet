@@ -1,8 +1,37 @@
 // The results that the browser remembers, with the latest first.
 import json { Json }
+import ./parade { Parade, pause_count }
+import ./pull
+import ./session { Session, could_be_played }
 
-pub data Score { seed: Int, percent: Int }
+// A result from before there was a record has no picks.
+pub data Score { seed: Int, percent: Int, picks: List<Int>? = none }
 pub Score is Json
+
+pub fn Score.of(session: Session) -> Score {
+  require session.is_complete()
+
+  percent = pull.measure(session.answers).percent()
+  Score { seed: session.seed, percent, picks: session.picks() }
+}
+
+// A result counts if it has a pick for each pause, of someone who was in that crowd.
+pub spec fn counts(score: Score) -> Bool {
+  score.picks is some(picks) and picks.size == 24 and could_be_played(picks, Parade(score.seed))
+}
+
+// The finished parade, if this result counts.
+pub fn Score.open(self) -> Session? {
+  claim (result is not none) == counts(self)
+  claim if result is some(session) {
+    session.phase == :finished and session.seed == @seed and session.picks() == @picks
+  }
+
+  picks = try @picks
+  if picks.size != pause_count { return none }
+  session = Session.resume(@seed, picks, true)
+  if session.is_complete() { session } else { none }
+}
 
 const scores_kept = 6
 
@@ -20,4 +49,10 @@ pub fn remember(edit scores: List<Score>, score: Score) {
   if scores.any(other => other.seed == score.seed) { return }
   scores.insert(0, score)
   scores.truncate(min(scores.size, scores_kept))
+}
+
+test "a result from before there was a record is read, doesn't count, and is written as it was" {
+  text = `{"seed":100,"percent":22}`
+  score = json.decode<Score>(text)
+  expect score.percent == 22 and score.open() is none and json.encode(score) == text
 }
