@@ -29,6 +29,8 @@ main { max-width: 92rem; margin-inline: auto; padding: 0 1rem 1rem; background: 
 
 .eyebrow { color: #a53328; font-size: 0.75rem; font-weight: 700; letter-spacing: 0.06em; text-transform: uppercase }
 button.big { min-height: 3rem; padding-inline: 2rem; border-radius: 2rem; font-size: 1.1rem; font-weight: 700 }
+.choices { display: flex; flex-wrap: wrap; gap: 0.6rem }
+.choices button.big { padding-inline: 1.1rem }
 
 .lean-toward { --lean: #e8563f }
 .lean-exact { --lean: #3aa877 }

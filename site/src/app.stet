@@ -2,9 +2,11 @@ import widgets/dialog
 import widgets/shortcuts { Command }
 import widgets/tooltips
 import ./game
+import ./screens
 import ./views/masthead { Masthead }
 import ./views/mayor
 import ./views/panel { Panel }
+import ./views/record { YourRecord }
 import ./views/results { Results }
 import ./views/stage { Stage }
 
@@ -18,10 +20,11 @@ var listener = shortcuts.Listener()
 
 fn press(event: KeyEvent) {
   // A held Enter or Space would otherwise go on to press the next button, and skip the replay. At
-  // the chart, Space is left to scroll.
+  // the chart and the record, Space is left to scroll.
   if event.repeat {
     if event.key == "Enter" { event.prevent_default() }
-    if event.key == " " and game.session.phase != :finished { event.prevent_default() }
+    is_in_the_street = screens.shown is :game and game.session.phase != :finished
+    if event.key == " " and is_in_the_street { event.prevent_default() }
     return
   }
 
@@ -33,10 +36,10 @@ view Page() {
   <main class="light" on.keydown={press(event)}>
     <mayor.Lighting/>
     <Masthead/>
-    if game.session.phase == :finished {
-      <Results/>
-    } else {
-      <div class="theater">
+    match screens.shown {
+      :record => <YourRecord/>
+      :game if game.session.phase == :finished => <Results/>
+      :game => <div class="theater">
         <Stage/>
         <Panel/>
       </div>

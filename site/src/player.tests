@@ -3,6 +3,7 @@ import json
 import test_tabs { BrowserTab, becomes_true, css, open_tab }
 import ./model/outline { Outline, Point }
 import ./rules/bookmark { Bookmark }
+import ./rules/scores { Score }
 
 pub fn open_parade() -> BrowserTab {
   tab = open_tab("/")
@@ -24,6 +25,39 @@ pub fn open_still_parade(width: Int, height: Int) -> BrowserTab {
 pub fn skip_to(tab: BrowserTab, bookmark: Bookmark) {
   tab.store(:session, "parade", json.encode(bookmark))
   tab.reload()
+}
+
+pub fn open_still_tab() -> BrowserTab {
+  tab = open_tab("/")
+  tab.set_reduced_motion(true)
+  tab
+}
+
+// Opens the welcome screen in a browser that remembers these results, with the latest first.
+pub fn open_with(scores: [Score]) -> BrowserTab {
+  tab = open_still_tab()
+  tab.store(:local, "scores", json.encode(scores))
+  tab
+}
+
+fn picks_of(score: Score) -> List<Int> { score.picks else panic("an old result can't be played") }
+
+// Goes to a round of this result's parade, where the mayor is waiting for the pick.
+pub fn skip_into(tab: BrowserTab, score: Score, round: Int) {
+  skip_to(tab, Bookmark { seed: score.seed, picks: picks_of(score)[..round], has_moved_on: true })
+}
+
+// In a still tab, makes this result's picks from that round on, and goes to the chart.
+pub fn play_on(tab: BrowserTab, score: Score, round: Int) {
+  for place in picks_of(score)[round..] {
+    tab.press("{place + 1}")
+    tab.press("enter")
+  }
+}
+
+pub fn finish(tab: BrowserTab, score: Score) {
+  skip_into(tab, score, 23)
+  play_on(tab, score, 23)
 }
 
 pub fn wait_for_pause(tab: BrowserTab) {

@@ -1,6 +1,7 @@
 // What the browser remembers.
 import storage
 import ./rules/bookmark { Bookmark }
+import ./rules/record { Record }
 import ./rules/scores { Score }
 import ./rules/session { Session }
 
@@ -10,12 +11,10 @@ live place =
 
 live results = storage.slot("scores", List<Score>(), shows_notice: false)
 
+pub live record = Record(@results.value)
+pub live combined = @record.combined()
+
 pub fn last_place() -> Session? { @place.found.map(found => found.open()) }
 pub fn keep_place(session: Session) { @place.set(Bookmark.at(session)) }
 
 pub fn add_score(score: Score) { @results.change(it => scores.remember(edit it, score)) }
-
-// The pulls of the parades other than this one, with the latest first.
-pub fn other_pulls(seed: Int) -> List<Int> {
-  @results.value.filter(score => score.seed != seed).map(score => score.percent)
-}

@@ -40,16 +40,22 @@ fn finish_parade(tab: BrowserTab, seed: Int) -> Text {
   tab.texts(css(".figure strong"))[0]
 }
 
-test "the result lists each earlier parade once, with the latest first" {
+// The pulls that the record lists.
+fn listed_pulls(tab: BrowserTab) -> List<Text> {
+  tab.click("Your record")
+  tab.texts(css("tbody tr > :nth-child(3)")).map(text => "{text.cut(',').0}")
+}
+
+test "the record lists each parade once, with the latest first" {
   set_time_limit(120s)
   tab = open_parade()
   first = finish_parade(tab, 1)
   tab.reload()
-  expect tab.texts(css(".figure strong")) == [first] and tab.count(css(".earlier")) == 0
+  expect tab.texts(css(".figure strong")) == [first] and listed_pulls(tab) == [first]
   second = finish_parade(tab, 2)
-  _ = finish_parade(tab, 3)
+  third = finish_parade(tab, 3)
   expect first != second
-  expect tab.texts(css(".earlier")) == ["Your other parades, latest first: {second}, {first}"]
+  expect listed_pulls(tab) == [third, second, first]
 }
 
 // A browser's "Duplicate tab" copies the bookmark.
@@ -58,16 +64,15 @@ test "a parade that's finished in a tab and in its duplicate is listed once" {
   (tab, duplicate) = (open_parade(), open_parade())
   first = finish_parade(tab, 1)
   _ = finish_parade(duplicate, 1)
-  _ = finish_parade(tab, 2)
-  expect tab.texts(css(".earlier")) == ["Your other parades, latest first: {first}"]
+  second = finish_parade(tab, 2)
+  expect listed_pulls(tab) == [second, first]
 }
 
 test "the seventh result pushes out the first, and no other" {
   set_time_limit(120s)
   tab = open_parade()
   pulls = List.filled_by(7, seed => finish_parade(tab, seed))
-  earlier = pulls[1..6].reversed().join(", ")
-  expect tab.texts(css(".earlier")) == ["Your other parades, latest first: {earlier}"]
+  expect listed_pulls(tab) == pulls[1..].reversed()
 }
 
 test "two tabs that play at once keep their own places, and share their results" {
@@ -86,9 +91,7 @@ test "two tabs that play at once keep their own places, and share their results"
   for tab in tabs { tab.click("See your chart") }
   pulls = tabs.map(tab => tab.texts(css(".figure strong"))[0])
   expect pulls[0] != pulls[1]
-  for i, tab in tabs {
-    expect tab.texts(css(".earlier")) == ["Your other parades, latest first: {pulls[1 - i]}"]
-  }
+  for tab in tabs { expect listed_pulls(tab) == pulls.reversed() }
 }
 
 test "the game can be played if its storage is damaged or full" {

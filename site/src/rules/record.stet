@@ -23,6 +23,9 @@ pub fn Record.new(saved: [Score]) -> Record {
   Record { listed }
 }
 
+// The list and the chart number the parades from the oldest.
+pub fn Record.number_at(self, index: Size) -> Int { @listed.size - index }
+
 fn Record.counted(self) -> List<List<Answer>> { @listed.filter_map(score => score.open()?.answers) }
 
 pub fn Record.combined(self) -> Pull? {

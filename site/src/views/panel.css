@@ -6,6 +6,7 @@ ol { display: grid; gap: 0.3rem; margin: 0.3rem 0 0; padding-left: 1.3rem; list-
 li::marker { color: var(--nose-line); font-weight: 800 }
 
 button { flex: none }
+.panel .choices :global(button.big) { flex: auto; padding-inline: 0.5rem }
 label { gap: 0.2rem; margin: 0; font-size: 0.9rem }
 
 /* On a phone the replay goes beside the words, so that a round needs no scrolling. */

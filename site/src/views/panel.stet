@@ -3,6 +3,7 @@ import ../game
 import ../rules/parade { pause_count, pauses_per_head }
 import ../rules/session { Answer }
 import ./overhead
+import ./record { RecordButton }
 import ./words
 
 pub view Panel() {
@@ -20,7 +21,10 @@ pub view Panel() {
       <overhead.Plan round={-1} level={:lane} answer={none} label="His head and eyes from above">
         <overhead.Sighting head={game.session.head()} pose={game.pose}/>
       </overhead.Plan>
-      <button class="primary big" on.click={game.start()} autofocus>"Start the parade"</button>
+      <div class="choices">
+        <button class="primary big" on.click={game.start()} autofocus>"Start the parade"</button>
+        <RecordButton/>
+      </div>
     } else if game.session.answer() is some(answer) {
       <Review answer={answer}/>
     } else {

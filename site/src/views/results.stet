@@ -6,30 +6,30 @@ import ../saved
 import ./chart { Chart }
 import ./gallery { Gallery }
 import ./logbook { Logbook }
+import ./record { RecordButton }
+import ./verdict
 import ./words
 
 pub view Results() {
   live fit = pull.measure(game.session.answers)
-  live earlier = saved.other_pulls(game.session.seed).map(percent => "{percent}%").join(", ")
 
   <article class="results">
     <section class="summary" aria-label="Your result">
       <p class="eyebrow">"You found {game.session.score()} of {pause_count}"</p>
       <h2 tabindex="-1" autofocus>{words.headline(@fit.verdict())}</h2>
-      <p class="figure">
-        <strong>"{@fit.percent()}%"</strong>
-        <span>"nose pull, give or take {@fit.margin_percent()}"</span>
-      </p>
-      <p class="meaning">{words.meaning(@fit)}</p>
+      <verdict.Figures fit={@fit}/>
       <p class="aside">
         "In 1824, William Wollaston drew one pair of eyes into two differently turned faces, and "
         "they seemed to look two ways. Your parade played the same trick. Each look came twice, "
         "with the head turned once left and once right."
       </p>
-      if not @earlier.is_empty() {
-        <p class="earlier">"Your other parades, latest first: {@earlier}"</p>
+      if saved.combined is some(all) and all.parades >= 2 {
+        <p class="so-far">"Your record, over {words.parades(all)}: {words.pull_and_margin(all)}"</p>
       }
-      <button class="primary big" on.click={game.start_over()}>"Another parade"</button>
+      <div class="choices">
+        <button class="primary big" on.click={game.start_over()}>"Another parade"</button>
+        <RecordButton/>
+      </div>
     </section>
     <Chart answers={game.session.answers} fit={@fit}/>
     <section class="more">

@@ -29,6 +29,12 @@ pub fn explanation(answer: Answer) -> Text {
   }
 }
 
+pub fn parades(fit: Pull) -> Text { fit.parades.with_noun("parade", "parades") }
+
+pub fn pull_and_margin(fit: Pull) -> Text {
+  "{fit.percent()}%, give or take {fit.margin_percent()}"
+}
+
 pub table headline(verdict: Verdict) -> Str {
   :led     => "Led by the nose"
   :tugged  => "A gentle tug"

@@ -1,0 +1,117 @@
+import test_tabs { BrowserTab, css }
+import ./player { finish, open_still_tab, open_with, play_on, skip_into }
+import ./rules/samples { a, b, c, d, flawless, played }
+import ./rules/scores { Score }
+
+with test_tabs
+
+// What a result or the record says, but for the sentence.
+fn verdict(tab: BrowserTab) -> Text {
+  tab.texts(css(".summary :is(.eyebrow, h2, h3, strong, span)")).join(" | ")
+}
+
+fn rows(tab: BrowserTab) -> List<Text> {
+  List.filled_by(tab.count(css(".record tbody tr")), i => {
+    cells = tab.texts(css("tbody tr:nth-child({i + 1}) > :nth-child(n + 2):nth-child(-n + 4)"))
+    cells.filter(cell => not cell.is_empty()).join(" | ")
+  })
+}
+
+const row_a = "13 of 24 | 15%, give or take 15 | Too scattered to call"
+const row_b = "18 of 24 | 11%, give or take 16 | Too scattered to call"
+const row_c = "10 of 24 | 9%, give or take 15 | Too scattered to call"
+const row_d = "10 of 24 | 15%, give or take 12 | A gentle tug"
+
+const result_c = "You found 10 of 24 | Too scattered to call | 9% | nose pull, give or take 15"
+
+const over_a =
+  "Over 1 parade, you found 13 of 24 | Too scattered to call | 15% | nose pull, give or take 15"
+
+const over_abc =
+  "Over 3 parades, you found 41 of 72 | A gentle tug | 12% | nose pull, give or take 8"
+
+const old_results = `[{"seed":100,"percent":22},{"seed":101,"percent":9}]`
+
+test "a record begins with the first parade, and has that parade's own figures" {
+  set_time_limit(120s)
+  tab = open_still_tab()
+  expect not tab.is_visible("Your record")
+  skip_into(tab, a, 0)
+  play_on(tab, a, 0)
+  expect tab.count(css(".so-far")) == 0
+  sentence = tab.texts(css(".meaning"))
+  tab.click("Your record")
+  expect verdict(tab) == over_a and tab.texts(css(".meaning")) == sentence and rows(tab) == [row_a]
+}
+
+test "three scattered parades add up to a gentle tug, and the seventh pushes out the first" {
+  set_time_limit(120s)
+  tab = open_still_tab()
+  for score in [a, b, c] { finish(tab, score) }
+  expect verdict(tab) == result_c
+  expect tab.texts(css(".so-far")) == ["Your record, over 3 parades: 12%, give or take 8"]
+  tab.click("Your record")
+  expect verdict(tab) == over_abc and rows(tab) == [row_c, row_b, row_a]
+  expect tab.is_visible("For every 10° that he turned his head, your pick slid 1.2° the same way.")
+
+  // This pull is just 12.5%.
+  finish(tab, d)
+  tab.click("Your record")
+  expect verdict(tab)
+    == "Over 4 parades, you found 51 of 96 | A gentle tug | 13% | nose pull, give or take 6"
+
+  for seed in 9..=11 { finish(tab, flawless(seed)) }
+  tab.click("Your record")
+  expect verdict(tab)
+    == "Over 6 parades, you found 110 of 144 | A gentle tug | 6% | nose pull, give or take 4"
+
+  no_miss = "24 of 24 | 0%, give or take 0 | Nose-proof"
+  expect rows(tab) == [no_miss, no_miss, no_miss, row_d, row_c, row_b]
+}
+
+test "a different habit in each parade isn't blamed on the nose" {
+  tab = open_with([played(6, "5".repeat(24)), played(5, "1".repeat(24))])
+  tab.click("Your record")
+  expect verdict(tab)
+    == "Over 2 parades, you found 8 of 48 | Not the nose’s fault | 0% | nose pull, give or take 0"
+}
+
+test "results from before the record keep their places, and aren't counted" {
+  tab = open_still_tab()
+  tab.store(:local, "scores", old_results)
+  tab.click("Your record")
+  expect rows(tab) == ["22%, not counted", "9%, not counted"] and verdict(tab) == ""
+  finish(tab, a)
+  expect tab.count(css(".so-far")) == 0
+  tab.click("Your record")
+  expect rows(tab) == [row_a, "22%, not counted", "9%, not counted"] and verdict(tab) == over_a
+}
+
+test "a result whose picks are damaged isn't counted, and a whole one goes by its picks" {
+  tab = open_with([Score { ..b, picks: List.filled(24, 8) }, Score { ..a, percent: 99 }])
+  tab.click("Your record")
+  expect rows(tab) == ["11%, not counted", row_a] and verdict(tab) == over_a
+}
+
+test "a record that can't be read or saved doesn't stop the next parade from being shown" {
+  tab = open_still_tab()
+  tab.store(:local, "scores", "[oops")
+  skip_into(tab, a, 23)
+  tab.set_storage_full(each(false, true))
+  play_on(tab, a, 23)
+  tab.click("Your record")
+  expect rows(tab) == [row_a]
+}
+
+test "Back, or a reload, returns from the record to the welcome screen or the result" {
+  tab = open_with([b, a])
+  if each(false, true) { finish(tab, c) }
+  before = tab.screen()
+  tab.click("Your record")
+  expect tab.screen() != before
+  tab.click("Back")
+  expect tab.screen() == before
+  tab.click("Your record")
+  tab.reload()
+  expect tab.screen() == before
+}
