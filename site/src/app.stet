@@ -7,7 +7,7 @@ import ./views/masthead { Masthead }
 import ./views/mayor
 import ./views/panel { Panel }
 import ./views/record { YourRecord }
-import ./views/results { Results }
+import ./views/results { OpenedResults, OwnResults }
 import ./views/stage { Stage }
 
 const number_keys: List<shortcuts.Keys> = ["1", "2", "3", "4", "5", "6", "7", "8", "9"]
@@ -38,7 +38,8 @@ view Page() {
     <Masthead/>
     match screens.shown {
       :record => <YourRecord/>
-      :game if game.session.phase == :finished => <Results/>
+      :opened(session) => <OpenedResults session={session}/>
+      :game if game.session.phase == :finished => <OwnResults/>
       :game => <div class="theater">
         <Stage/>
         <Panel/>

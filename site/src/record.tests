@@ -81,10 +81,12 @@ test "results from before the record keep their places, and aren't counted" {
   tab.store(:local, "scores", old_results)
   tab.click("Your record")
   expect rows(tab) == ["22%, not counted", "9%, not counted"] and verdict(tab) == ""
+  expect tab.count(css("button", text: "Open")) == 0
   finish(tab, a)
   expect tab.count(css(".so-far")) == 0
   tab.click("Your record")
   expect rows(tab) == [row_a, "22%, not counted", "9%, not counted"] and verdict(tab) == over_a
+  expect tab.count(css("button", text: "Open")) == 1
 }
 
 test "a result whose picks are damaged isn't counted, and a whole one goes by its picks" {
@@ -114,4 +116,38 @@ test "Back, or a reload, returns from the record to the welcome screen or the re
   tab.click("Your record")
   tab.reload()
   expect tab.screen() == before
+}
+
+// A tab that shows C's result, after A and B.
+fn open_after_c() -> BrowserTab {
+  tab = open_with([b, a])
+  finish(tab, c)
+  tab
+}
+
+fn all_saved(tab: BrowserTab) -> List<Text?> {
+  tab.stored_keys(:local).map(key => tab.stored(:local, key))
+    + tab.stored_keys(:session).map(key => tab.stored(:session, key))
+}
+
+test "Open shows a parade's result again, and looking changes nothing that's saved" {
+  set_time_limit(120s)
+  tab = open_still_tab()
+  finish(tab, a)
+  own_result = (verdict(tab), tab.texts(css(".chart, .more")))
+  for score in [b, c] { finish(tab, score) }
+  before = all_saved(tab)
+  tab.click("Your record")
+  tab.click("Open Parade 1")
+  expect (verdict(tab), tab.texts(css(".chart, .more"))) == own_result
+  expect tab.is_visible("You found 13 of 24") and tab.texts(css(".summary button")) == ["Back"]
+  expect tab.texts(css(".gallery li:first-child :is(h4, b)")) == ["Mayor Bumble", "3 of 4 found"]
+  tab.click("Back")
+  tab.click("Open Parade 2")
+  expect tab.is_visible("You found 18 of 24") and all_saved(tab) == before
+
+  tab.reload()
+  expect verdict(tab) == result_c and tab.is_visible("Another parade")
+  tab.click("Your record")
+  expect verdict(tab) == over_abc and rows(tab) == [row_c, row_b, row_a]
 }

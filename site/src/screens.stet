@@ -1,6 +1,8 @@
 // What this tab is looking at. It isn't saved, so a reload comes back to the game.
+import ./rules/session { Session }
 
-pub type Screen = game | record
+// An opened parade is a copy, so that it stays open even if another tab forgets it.
+pub type Screen = game | record | opened(Session)
 
 pub var shown = Screen.game
 

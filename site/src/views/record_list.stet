@@ -3,19 +3,21 @@ import fields
 import extra/data_table { column }
 import ../rules/pull
 import ../rules/record { Record }
+import ../rules/scores { Score }
+import ../screens
 import ./words
 
-data Entry { seed: Int, title: Text, found: Text = "", pull: Text, headline: Text = "" }
+data Entry { score: Score, title: Text, found: Text = "", pull: Text, headline: Text = "" }
 Entry is fields.Fields
 
 fn entries(record: Record) -> List<Entry> {
   List.filled_by(record.listed.size, i => {
     score = record.listed[i]
-    (seed, title) = (score.seed, "Parade {record.number_at(i)}")
-    session = score.open() else return Entry { seed, title, pull: "{score.percent}%, not counted" }
+    title = "Parade {record.number_at(i)}"
+    session = score.open() else return Entry { score, title, pull: "{score.percent}%, not counted" }
     fit = pull.measure(session.answers)
     Entry {
-      seed,
+      score,
       title,
       found: "{fit.found} of {fit.picks()}",
       pull: words.pull_and_margin(fit),
@@ -30,8 +32,21 @@ pub view RecordList(record: Record) {
     column("found", "Found", sortable: false),
     column("pull", "Pull", sortable: false),
     column("headline", "Headline", sortable: false),
+    data_table.actions_column("Actions", width: 170),
   ]
-  live table = data_table.table(entries(record), entry => "{entry.seed}", @columns)
+  live table = data_table.table(entries(record), entry => "{entry.score.seed}", @columns)
 
-  <data_table.Table table={@table} label="Parade by parade"/>
+  <data_table.Table table={@table} label="Parade by parade">
+    view cell(entry, field) {
+      if field == "actions" { <Actions entry={entry}/> } else { "{@table.cell_text(entry, field)}" }
+    }
+  </data_table.Table>
+}
+
+view Actions(entry: Entry) {
+  <div class="buttons">
+    if entry.score.open() is some(session) {
+      <button aria-label="Open {entry.title}" on.click={screens.show(:opened(session))}>"Open"</button>
+    }
+  </div>
 }

@@ -1,8 +1,10 @@
-// What the player sees once the parade is over.
+// What the player sees once the parade is over, or when they open one from their record.
 import ../game
 import ../rules/parade { pause_count }
 import ../rules/pull
+import ../rules/session { Session }
 import ../saved
+import ../screens
 import ./chart { Chart }
 import ./gallery { Gallery }
 import ./logbook { Logbook }
@@ -10,12 +12,25 @@ import ./record { RecordButton }
 import ./verdict
 import ./words
 
-pub view Results() {
-  live fit = pull.measure(game.session.answers)
+pub view OwnResults() {
+  <Results session={game.session}>
+    <button class="primary big" on.click={game.start_over()}>"Another parade"</button>
+    <RecordButton/>
+  </Results>
+}
+
+pub view OpenedResults(session: Session) {
+  <Results session={session}>
+    <button class="primary big" on.click={screens.show(:record)}>"Back"</button>
+  </Results>
+}
+
+view Results(session: Session, children: view()) {
+  live fit = pull.measure(session.answers)
 
   <article class="results">
     <section class="summary" aria-label="Your result">
-      <p class="eyebrow">"You found {game.session.score()} of {pause_count}"</p>
+      <p class="eyebrow">"You found {session.score()} of {pause_count}"</p>
       <h2 tabindex="-1" autofocus>{words.headline(@fit.verdict())}</h2>
       <verdict.Figures fit={@fit}/>
       <p class="aside">
@@ -26,19 +41,16 @@ pub view Results() {
       if saved.combined is some(all) and all.parades >= 2 {
         <p class="so-far">"Your record, over {words.parades(all)}: {words.pull_and_margin(all)}"</p>
       }
-      <div class="choices">
-        <button class="primary big" on.click={game.start_over()}>"Another parade"</button>
-        <RecordButton/>
-      </div>
+      <div class="choices">children()</div>
     </section>
-    <Chart answers={game.session.answers} fit={@fit}/>
+    <Chart answers={session.answers} fit={@fit}/>
     <section class="more">
       <h3>"Head by head"</h3>
-      <Gallery session={game.session}/>
+      <Gallery session={session}/>
     </section>
     <section class="more">
       <h3>"Pause by pause"</h3>
-      <Logbook session={game.session}/>
+      <Logbook session={session}/>
     </section>
   </article>
 }

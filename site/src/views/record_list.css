@@ -1,0 +1,1 @@
+.buttons { display: flex; justify-content: end; gap: 0.5rem }
