@@ -1,7 +1,9 @@
 import widgets/dialog
 import widgets/shortcuts { Command }
+import widgets/toasts
 import widgets/tooltips
 import ./game
+import ./saved
 import ./screens
 import ./views/masthead { Masthead }
 import ./views/mayor
@@ -9,6 +11,10 @@ import ./views/panel { Panel }
 import ./views/record { YourRecord }
 import ./views/results { OpenedResults, OwnResults }
 import ./views/stage { Stage }
+
+// Nothing is forgotten without a yes.
+claim before saved.forget(_) { dialog.confirm returned true }
+claim before saved.forget_all() { dialog.confirm returned true }
 
 const number_keys: List<shortcuts.Keys> = ["1", "2", "3", "4", "5", "6", "7", "8", "9"]
 
@@ -46,6 +52,7 @@ view Page() {
       </div>
     }
     <dialog.ConfirmDialog/>
+    <toasts.ToastList/>
     <tooltips.Tooltips/>
   </main>
 }

@@ -151,3 +151,100 @@ test "Open shows a parade's result again, and looking changes nothing that's sav
   tab.click("Your record")
   expect verdict(tab) == over_abc and rows(tab) == [row_c, row_b, row_a]
 }
+
+test "Forget asks first, removes one parade for good, and leaves its result showing" {
+  set_time_limit(120s)
+  tab = open_after_c()
+  tab.click("Your record")
+  before = (tab.screen(), all_saved(tab))
+  tab.click("Forget Parade 3")
+  tab.click("Keep it")
+  expect (tab.screen(), all_saved(tab)) == before
+
+  tab.click("Forget Parade 3")
+  tab.click("Forget it")
+  expect verdict(tab)
+    == "Over 2 parades, you found 31 of 48 | A gentle tug | 13% | nose pull, give or take 10"
+
+  tab.click("Back")
+  expect verdict(tab) == result_c
+  tab.reload()
+  tab.click("Your record")
+  expect rows(tab) == [row_b, row_a]
+}
+
+test "Forget all asks first, and another tab keeps its place" {
+  set_time_limit(120s)
+  (tab, second) = (open_after_c(), open_still_tab())
+  skip_into(second, d, 9)
+  tab.click("Your record")
+  tab.click("Forget all")
+  tab.click("Keep them")
+  expect rows(tab) == [row_c, row_b, row_a]
+  tab.click("Forget all")
+  tab.click("Forget them")
+  expect tab.is_visible("No parades yet") and tab.texts(css(".record button")) == ["Back"]
+  expect verdict(tab) == "" and second.has_text(css(".progress"), "Pause 10 of 24")
+
+  play_on(second, d, 9)
+  second.click("Your record")
+  expect rows(tab) == [row_d] and rows(second) == [row_d]
+}
+
+test "an old result can be forgotten, and the record's button goes with the last one" {
+  tab = open_still_tab()
+  tab.store(:local, "scores", old_results)
+  for button in ["Your record", "Forget Parade 2", "Forget it"] { tab.click(button) }
+  expect rows(tab) == ["9%, not counted"]
+  for button in ["Forget Parade 1", "Forget it", "Back"] { tab.click(button) }
+  expect tab.texts(css(".panel button")) == ["Start the parade"]
+}
+
+test "Forget removes the parade that was asked about, even if another tab moves it meanwhile" {
+  set_time_limit(120s)
+  (tab, second) = (open_with([c, b, a]), open_still_tab())
+  for button in ["Your record", "Forget Parade 2"] { tab.click(button) }
+  finish(second, d)
+  for button in ["Your record", "Forget Parade 1", "Forget it", "Open Parade 1"] {
+    second.click(button)
+  }
+
+  tab.click("Forget it")
+  expect rows(tab) == [row_d, row_c] and second.is_visible("You found 18 of 24")
+  second.click("Back")
+  expect rows(second) == [row_d, row_c]
+}
+
+test "when storage refuses every save, only what's gone for good leaves the list" {
+  set_time_limit(120s)
+  tab = open_with([b, a])
+  skip_into(tab, c, 23)
+  tab.set_storage_full(true)
+  play_on(tab, c, 23)
+  for button in ["Your record", "Forget Parade 1", "Forget it"] { tab.click(button) }
+  expect rows(tab) == [row_c, row_b, row_a] and tab.has_text(css(".toast"), "wasn’t forgotten")
+
+  // C was never saved, and forgetting them all needs no room.
+  if each(false, true) {
+    for button in ["Forget Parade 3", "Forget it"] { tab.click(button) }
+    expect rows(tab) == [row_b, row_a]
+  }
+
+  for button in ["Forget all", "Forget them"] { tab.press_in(button, "enter") }
+  expect tab.is_visible("No parades yet")
+  expect open_still_tab().texts(css(".panel button")) == ["Start the parade"]
+}
+
+test "a tab that couldn't save doesn't bring back what another tab has forgotten since" {
+  set_time_limit(120s)
+  (tab, second) = (open_with([b, a]), open_still_tab())
+  skip_into(tab, c, 23)
+  tab.set_storage_full(true)
+  play_on(tab, c, 23)
+  tab.set_storage_full(false)
+  for button in ["Your record", "Forget Parade 1", "Forget it"] { second.click(button) }
+  for button in ["Your record", "Forget Parade 3", "Forget it"] { tab.click(button) }
+  second.reload()
+  second.click("Your record")
+  expect rows(second) == [row_b]
+}

@@ -51,6 +51,13 @@ pub fn remember(edit scores: List<Score>, score: Score) {
   scores.truncate(min(scores.size, scores_kept))
 }
 
+pub fn forget(edit scores: List<Score>, seed: Int) {
+  // That parade is gone, and all the others stay, in order.
+  claim scores == (old scores).filter(score => score.seed != seed)
+
+  scores.retain(score => score.seed != seed)
+}
+
 test "a result from before there was a record is read, doesn't count, and is written as it was" {
   text = `{"seed":100,"percent":22}`
   score = json.decode<Score>(text)

@@ -1,5 +1,6 @@
 // The player's last six parades, added up.
 import icons { Icon }
+import widgets/dialog
 import ../saved
 import ../screens
 import ./record_list { RecordList }
@@ -15,7 +16,7 @@ pub view RecordButton() {
 pub view YourRecord() {
   <article class="record">
     <header>
-      <h2 id="record-title" tabindex="-1" autofocus>"Your record"</h2>
+      <h2 tabindex="-1" autofocus>"Your record"</h2>
       <button on.click={screens.show(:game)}><Icon name={icons.arrow_left}/>"Back"</button>
     </header>
     if saved.combined is some(fit) {
@@ -25,9 +26,27 @@ pub view YourRecord() {
         <verdict.Figures fit={fit}/>
       </section>
     }
-    <section class="parades">
-      <h3>"Parade by parade, latest first"</h3>
-      <RecordList record={saved.record}/>
+    // This takes the focus when a row goes.
+    <section class="parades" tabindex="-1" aria-label="Parades">
+      if saved.record.listed.is_empty() {
+        <h3>"No parades yet"</h3>
+        <p>"Each one that you finish is added here, and the last six make one verdict."</p>
+      } else {
+        <h3>"Parade by parade"</h3>
+        <RecordList record={saved.record}/>
+        <button on.click={await forget_all()}>"Forget all"</button>
+      }
     </section>
   </article>
+}
+
+fn forget_all() {
+  is_sure = await dialog.confirm(
+    "Forget all your parades?",
+    detail: "They will all leave your record for good.",
+    accept: "Forget them",
+    decline: "Keep them",
+    is_destructive: true,
+  )
+  if is_sure { saved.forget_all() }
 }

@@ -1,9 +1,12 @@
 // The record's parades, with the latest first.
 import fields
 import extra/data_table { column }
+import widgets/dialog
+import widgets/toasts
 import ../rules/pull
 import ../rules/record { Record }
 import ../rules/scores { Score }
+import ../saved
 import ../screens
 import ./words
 
@@ -46,7 +49,23 @@ pub view RecordList(record: Record) {
 view Actions(entry: Entry) {
   <div class="buttons">
     if entry.score.open() is some(session) {
-      <button aria-label="Open {entry.title}" on.click={screens.show(:opened(session))}>"Open"</button>
+      <button aria-label="Open {entry.title}" on.click={screens.show(:opened(session))}>
+        "Open"
+      </button>
     }
+    <button aria-label="Forget {entry.title}" on.click={await forget(entry)}>"Forget"</button>
   </div>
+}
+
+fn forget(take entry: Entry) {
+  is_sure = await dialog.confirm(
+    "Forget this parade?",
+    detail: "{entry.title} ({entry.pull}) will leave your record for good.",
+    accept: "Forget it",
+    decline: "Keep it",
+    is_destructive: true,
+  )
+  if is_sure and not saved.forget(entry.score.seed) {
+    toasts.show("That parade wasn’t forgotten, since this browser wouldn’t save.", kind: :error)
+  }
 }
