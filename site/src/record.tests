@@ -81,12 +81,12 @@ test "results from before the record keep their places, and aren't counted" {
   tab.store(:local, "scores", old_results)
   tab.click("Your record")
   expect rows(tab) == ["22%, not counted", "9%, not counted"] and verdict(tab) == ""
-  expect tab.count(css("button", text: "Open")) == 0
+  expect tab.count(css("button", text: "Open")) == 0 and tab.count(css(".history")) == 0
   finish(tab, a)
   expect tab.count(css(".so-far")) == 0
   tab.click("Your record")
   expect rows(tab) == [row_a, "22%, not counted", "9%, not counted"] and verdict(tab) == over_a
-  expect tab.count(css("button", text: "Open")) == 1
+  expect tab.count(css("button", text: "Open")) == 1 and tab.texts(css(".history .mark")) == ["3"]
 }
 
 test "a result whose picks are damaged isn't counted, and a whole one goes by its picks" {

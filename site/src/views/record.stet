@@ -3,6 +3,7 @@ import icons { Icon }
 import widgets/dialog
 import ../saved
 import ../screens
+import ./record_chart { RecordChart }
 import ./record_list { RecordList }
 import ./verdict
 import ./words
@@ -25,6 +26,7 @@ pub view YourRecord() {
         <h3>{words.headline(fit.verdict())}</h3>
         <verdict.Figures fit={fit}/>
       </section>
+      <RecordChart record={saved.record} combined={fit}/>
     }
     // This takes the focus when a row goes.
     <section class="parades" tabindex="-1" aria-label="Parades">
