@@ -1,7 +1,8 @@
 // Tries the keys wherever the focus can be, since each step of the game moves it.
 import test_tabs { BrowserTab, css }
-import ./player { open_still_parade, skip_to }
+import ./player { open_still_parade, open_with, skip_to }
 import ./rules/bookmark { Bookmark }
+import ./rules/samples { a, b }
 
 with test_tabs
 
@@ -56,4 +57,33 @@ test "at a replay, Enter on another button presses only that button" {
   tab.press("2")
   for button in ["Band", "Start over", "Keep going"] { tab.press_in(button, "enter") }
   expect tab.attribute("Band", "aria-pressed") == "true" and tab.is_visible("March on")
+}
+
+// Tabs on to a button, and holds Enter down on it.
+fn go_to(tab: BrowserTab, button: Str) {
+  for _ in 0..8 {
+    if not tab.is_focused(button) { tab.press("tab") }
+  }
+
+  expect tab.is_focused(button)
+  tab.key_down("enter")
+  for _ in 0..3 { tab.key_repeat("enter") }
+  tab.key_up("enter")
+}
+
+test "the keyboard alone can work the record, and doesn't start the game behind it" {
+  set_time_limit(120s)
+  tab = open_with([b, a])
+  go_to(tab, "Your record")
+  for key in ["1", "enter"] { tab.press(key) }
+  expect tab.is_focused(css(".record h2"))
+  go_to(tab, "Open Parade 1")
+  expect tab.is_visible("You found 13 of 24")
+  for button in ["Back", "Forget Parade 1", "Forget it"] { go_to(tab, button) }
+  expect tab.is_visible("Over 1 parade, you found 18 of 24")
+  expect tab.count(css(".parades:focus-within")) == 1
+  for button in ["Forget all", "Forget them"] { go_to(tab, button) }
+  expect tab.is_visible("No parades yet")
+  for key in ["shift+tab", "space"] { tab.press(key) }
+  expect tab.is_focused("Start the parade")
 }

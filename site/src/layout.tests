@@ -1,7 +1,10 @@
 // Measures where things are, in windows of many sizes.
+import json
 import test_tabs { BrowserTab, css, open_blank_tab }
-import ./player { open_still_parade, skip_to }
+import ./player { finish, open_still_parade, open_with, skip_to }
 import ./rules/bookmark { Bookmark }
+import ./rules/samples { a, b, c, d, played }
+import ./rules/scores { Score }
 
 with test_tabs
 
@@ -94,5 +97,43 @@ test "from 320 pixels up, the title and both buttons share a row, and nothing ov
     // Nothing else takes the mayor's height instead. Only a narrow window has a second row.
     expect title.height <= 44.0
     if width >= 640 { expect tab.bounding_box(css(".masthead")).height <= 64.0 }
+  }
+}
+
+// The first of these has the widest figures.
+const full_record = [
+  played(5, "11155551 71771711 19191919"),
+  d,
+  c,
+  b,
+  played(9, "1".repeat(24)),
+  Score { seed: 100, percent: -122 },
+]
+
+test "the record, and a parade that's opened from it, open at their top in any window" {
+  set_time_limit(120s)
+  (width, height) = each(windows)
+  tab = open_with(full_record[1..])
+  tab.resize(width, height)
+  finish(tab, a)
+  for button in ["Your record", "Open Parade 2", "Back", "Back"] {
+    tab.click(button)
+    expect tab.bounding_box(css(".masthead")).y == 0.0
+  }
+}
+
+test "from 320 pixels up, the record never scrolls sideways, and nor does its list" {
+  set_time_limit(120s)
+  tab = open_blank_tab()
+  if each(false, true) { tab.add_touch_screen() }
+  tab.set_reduced_motion(true)
+  tab.visit("/")
+  tab.store(:local, "scores", json.encode(full_record))
+  tab.click("Your record")
+  for width in 320..=1280 by 8 {
+    tab.resize(width, 700)
+    expect not tab.overflows_horizontally(css("html, .record, .record :has(> table), .record td"))
+    buttons = tab.bounding_boxes(css(".record button"))
+    expect buttons.all(box => box.x >= 0.0 and box.x + box.width <= F64(width))
   }
 }

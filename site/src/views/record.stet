@@ -28,7 +28,7 @@ pub view YourRecord() {
       </section>
       <RecordChart record={saved.record} combined={fit}/>
     }
-    // This takes the focus when a row goes.
+    // This takes the focus when the list goes.
     <section class="parades" tabindex="-1" aria-label="Parades">
       if saved.record.listed.is_empty() {
         <h3>"No parades yet"</h3>
