@@ -137,3 +137,23 @@ test "from 320 pixels up, the record never scrolls sideways, and nor does its li
     expect buttons.all(box => box.x >= 0.0 and box.x + box.width <= F64(width))
   }
 }
+
+test "at 360 wide the result is under 3,500 long, and no phone cuts off a fact about a pause" {
+  set_time_limit(120s)
+  tab = open_blank_tab()
+  if each(false, true) { tab.add_touch_screen() }
+  tab.set_reduced_motion(true)
+  tab.visit("/")
+  tab.store(:local, "scores", json.encode([c, b]))
+
+  // Following the nose gets the longest words in the most rows.
+  finish(tab, each(a, played(5, "44521215 25316167 92178273")))
+  facts = tab.texts(css("th, td"))
+  expect facts.size == 25 * 5
+  for width in [320, 340, 360, 390, 480, 568, 640, 704] {
+    tab.resize(width, 640)
+    if width == 360 { expect tab.bounding_box(css("html")).height < 3500.0 }
+    expect tab.texts(css("th, td")) == facts
+    expect not tab.overflows_horizontally(css("html, .logbook, .logbook td"))
+  }
+}

@@ -28,16 +28,17 @@ fn entries(session: Session) -> List<Entry> {
 pub view Logbook(session: Session) {
   var replayed: Int? = none
   live columns = [
-    column("number", "Pause", width: 110),
-    column("mayor", "Head"),
+    column("number", "Pause"),
+    column("mayor", "Head", cell_class: "wrap"),
     column("turn", "His nose"),
     column("miss", "Your miss"),
-    column("lean", "Result"),
+    column("lean", "Result", cell_class: "wrap"),
   ]
-  live table =
-    data_table.table(entries(session), entry => "{entry.number}", @columns, is_paged: false)
 
-  <data_table.Table table={@table} label="Pause by pause">
+  // The table's one page has room for all the pauses, and its columns fit themselves to the window.
+  live table = data_table.table(entries(session), entry => "{entry.number}", @columns)
+
+  <data_table.Table table={@table} label="Pause by pause" cards={false} class="logbook">
     view cell(entry, field) {
       match field {
         "number" => <button class="link" on.click={@replayed = entry.number - 1}>
