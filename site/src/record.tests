@@ -142,6 +142,14 @@ test "Open shows a parade's result again, and looking changes nothing that's sav
   expect (verdict(tab), tab.texts(css(".chart, .more"))) == own_result
   expect tab.is_visible("You found 13 of 24") and tab.texts(css(".summary button")) == ["Back"]
   expect tab.texts(css(".gallery li:first-child :is(h4, b)")) == ["Mayor Bumble", "3 of 4 found"]
+  tab.click("Replay 1")
+  expect tab.is_visible("Pause 1 of 24") and tab.is_disabled("Previous")
+  tab.click("Its twin")
+  expect tab.is_visible("Pause 4 of 24")
+  tab.click("Next")
+  expect tab.is_visible("Pause 5 of 24")
+  tab.click("Close")
+
   tab.click("Back")
   tab.click("Open Parade 2")
   expect tab.is_visible("You found 18 of 24") and all_saved(tab) == before

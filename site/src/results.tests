@@ -1,7 +1,9 @@
 import test_tabs { css }
 import ./player {
-  Note, face_in, march_on, numbers, open_parade, pick, play_parade, wait_for_pause, watched_number,
+  Note, face_in, finish, march_on, numbers, open_parade, open_still_tab, pick, play_parade,
+  wait_for_pause, watched_number,
 }
+import ./rules/samples
 
 with test_tabs
 
@@ -117,4 +119,39 @@ test "the gallery and the table go back over each head and each pause" {
   expect face_in(tab, "dialog") == notes[17].face
   tab.press("escape")
   expect tab.count(css("dialog")) == 0
+}
+
+test "a replay steps through the pauses in the order that they came, and doesn't wrap around" {
+  set_time_limit(120s)
+  tab = open_parade()
+  notes = play_parade(tab, side => if side > 0 { -1 } else { 0 })
+  tab.click("Your miss")
+  tab.click("Replay 1")
+  tab.press_in("Next", "shift+tab")
+  tab.press("enter")
+  for round, note in notes {
+    expect tab.texts(css("dialog :is(.eyebrow, .explanation, .seen)"))
+      == ["Pause {round + 1} of 24", note.explanation, "{note.watched}"]
+
+    expect face_in(tab, "dialog") == note.face
+    expect (tab.is_disabled("Previous"), tab.is_disabled("Next")) == (round == 0, round == 23)
+    if round < 23 { tab.click("Next") }
+  }
+
+  tab.press("enter")
+  expect tab.is_focused("Next") and tab.is_visible("Pause 24 of 24")
+  tab.click("Previous")
+  expect tab.is_visible("Pause 23 of 24")
+}
+
+test "holding Enter in a replay takes just one step" {
+  tab = open_still_tab()
+  finish(tab, samples.a)
+  for (button, pause) in [("Replay 3", 3), ("Next", 4), ("Its twin", 1)] {
+    tab.focus(button)
+    tab.key_down("enter")
+    tab.key_repeat("enter")
+    tab.key_up("enter")
+    expect tab.is_visible("Pause {pause} of 24")
+  }
 }

@@ -38,6 +38,19 @@ pub fn Parade.head_at(self, round: Int) -> Head {
   @heads[round / pauses_per_head]
 }
 
+// The round that has the same look, with the head turned the other way.
+pub fn Parade.twin_of(self, round: Int) -> Int {
+  require 0 <= round < pause_count
+  claim 0 <= result < pause_count and @pauses[result] == @pauses[round].twin()
+
+  @pauses.find(@pauses[round].twin()) else panic("a parade has every pause's twin")
+}
+
+test "each round is its twin's twin" (seed: Int) {
+  parade = Parade(seed)
+  for round in 0..pause_count { expect parade.twin_of(parade.twin_of(round)) == round }
+}
+
 test "the head changes every four rounds, and the level every eight" (seed: Int) {
   parade = Parade(seed)
   expect parade.pauses[0].level == :lane and parade.pauses[23].level == :square

@@ -3,6 +3,7 @@ import fields
 import extra/data_table { column }
 import widgets/dialog
 import ../model/pose { Pose }
+import ../rules/parade { pause_count }
 import ../rules/pull
 import ../rules/session { Session }
 import ./mayor
@@ -51,24 +52,46 @@ pub view Logbook(session: Session) {
     }
   </data_table.Table>
   if @replayed is some(round) {
-    <Flashback session={session} round={round} on.close={@replayed = none}/>
+    <Flashback
+      session={session}
+      round={round}
+      on.move={@replayed = value}
+      on.close={@replayed = none}
+    />
   }
 }
 
-view Flashback(session: Session, round: Int, on.close) {
+view Flashback(session: Session, round: Int, on.move: Int, on.close) {
   live answer = session.answers[round]
   live head = session.parade.head_at(round)
 
   <dialog.Dialog class="flashback" aria-label="Pause {round + 1}" on.close={on.close()}>
-    // A dialog opens scrolled to its first control, so that has to be at the top.
-    <div class="top">
-      <h2>{words.outcome(round, @answer)}</h2>
-      <button type="button" on.click={on.close()}>"Close"</button>
+    // A dialog opens scrolled to the control that has the focus, so that has to be at the top.
+    <div class="top" on.keydown.enter={if event.repeat { event.prevent_default() }}>
+      <span class="eyebrow" aria-live="polite">"Pause {round + 1} of {pause_count}"</span>
+      <div class="steps">
+        <Step label="Previous" to={round - 1} on.move={on.move(value)}/>
+        <Step label="Next" to={round + 1} on.move={on.move(value)}/>
+        <Step label="Its twin" to={session.parade.twin_of(round)} on.move={on.move(value)}/>
+      </div>
+      <button type="button" on.click={on.close()} autofocus>"Close"</button>
     </div>
-    <p class="explanation">{words.explanation(@answer)}</p>
-    <div class="pictures">
+    <div aria-live="polite">
+      <h2>{words.outcome(round, @answer)}</h2>
+      <p class="explanation">{words.explanation(@answer)}</p>
+    </div>
+    <div class="pictures" key={round}>
       <mayor.Portrait head={@head} pose={Pose.at(@answer.pause)}/>
       <overhead.Replay round={round} answer={@answer} head={@head} pose={Pose.at(@answer.pause)}/>
     </div>
   </dialog.Dialog>
+}
+
+// At either end this is only marked as disabled, since a disabled button would drop the focus.
+view Step(label: Str, to: Int, on.move: Int) {
+  live can_move = 0 <= to < pause_count
+
+  <button type="button" aria-disabled={not @can_move} on.click={if @can_move { on.move(to) }}>
+    {label}
+  </button>
 }
