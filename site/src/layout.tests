@@ -157,3 +157,49 @@ test "at 360 wide the result is under 3,500 long, and no phone cuts off a fact a
     expect not tab.overflows_horizontally(css("html, .logbook, .logbook td"))
   }
 }
+
+// How many pixels apart the plan's nearest two numbers are.
+fn marker_gap(tab: BrowserTab) -> F64 {
+  middles = tab.bounding_boxes(css(".marker circle")).map(box => box.x + box.width / 2.0)
+  gaps = List.filled_by(middles.size - 1, i => middles[i + 1] - middles[i])
+  gaps.min() else panic("the plan has no numbers")
+}
+
+test "the plan's numbers take a tap just where they're 24 pixels apart, and the spectators always" {
+  set_time_limit(120s)
+
+  // For each level, the plan is just too narrow and just wide enough, and then the same in height.
+  (round, width, height, has_room) = each(
+    (0, 278, 800, false),
+    (0, 282, 800, true),
+    (0, 900, 250, false),
+    (0, 900, 254, true),
+    (8, 402, 900, false),
+    (8, 406, 900, true),
+    (8, 600, 884, false),
+    (8, 600, 890, true),
+    (16, 528, 1000, false),
+    (16, 532, 1000, true),
+    (16, 800, 1066, false),
+    (16, 800, 1080, true),
+    (16, 320, 568, false),
+    (16, 1280, 800, true),
+  )
+
+  tab = open_blank_tab()
+  tab.add_touch_screen()
+  tab.set_reduced_motion(true)
+  tab.resize(width, height)
+  tab.visit("/")
+  skip_to(tab, after(round))
+  expect (marker_gap(tab) >= 24.0) == has_room
+
+  // The middle number is straight in front of him.
+  tab.finger_down(css(".overhead svg"), 0.0, 1000.0)
+  tab.finger_up()
+  expect tab.is_visible("March on") == has_room
+  if not has_room {
+    tab.tap(css(".spectator", text: "2"))
+    expect tab.texts(css(".spectator.picked")) == ["2"]
+  }
+}

@@ -1,5 +1,6 @@
 .overhead { display: flex; flex: 1; flex-direction: column; gap: 0.3rem; min-height: 9rem }
-svg { flex: 1 1 0; width: 100%; min-height: var(--plan-height, 0); border-radius: 0.75rem; background: #f3e8d3; user-select: none }
+.plan { container-type: size; flex: 1 1 0; min-height: var(--plan-height, 0) }
+svg { display: block; width: 100%; height: 100cqh; border-radius: 0.75rem; background: #f3e8d3; user-select: none }
 .sidewalk { fill: #e2d1b8 }
 text { fill: var(--ink); font-size: 60px; font-weight: 800; text-anchor: middle }
 
@@ -13,6 +14,12 @@ text { fill: var(--ink); font-size: 60px; font-weight: 800; text-anchor: middle 
 .chosen text { fill: white }
 .seen circle { fill: var(--sight) }
 .seen text { fill: var(--ink) }
+
+/* Numbers under 24px apart take no taps. The plan is 1080 by 1350, and at each level the nearest
+   two are 1000 * tan(gap) apart in it, which is 24px when it's drawn at these sizes. */
+@container (width < 121.95px) or (height < 152.43px) { .plan-lane .marker { pointer-events: none } }
+@container (width < 184.44px) or (height < 230.54px) { .plan-street .marker { pointer-events: none } }
+@container (width < 246.62px) or (height < 308.27px) { .plan-square .marker { pointer-events: none } }
 
 line { stroke-width: 8 }
 .pick-line { stroke: var(--pick) }

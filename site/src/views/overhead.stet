@@ -44,24 +44,26 @@ pub view Plan(
   on.pick: Int,
 ) {
   <figure class="overhead">
-    <svg viewBox="-540 -260 1080 1350" role="img" aria-label={label}>
-      <rect class="sidewalk" x="-3000" y={curb_z - 90.0} width="6000" height="1000"/>
-      children()
-      for spectator in crowd_at(round, level) {
-        // The keyboard and screen readers pick from the crowd in the street, and not from here.
-        <g
-          role="presentation"
-          class="marker"
-          class.seen={answer?.pause.watched == spectator.place}
-          class.chosen={answer?.picked == spectator.place}
-          transform="translate({spectator.face.x} {spectator.face.z})"
-          on.click={on.pick(spectator.place)}
-        >
-          <circle r="46"/>
-          <text y="21">"{spectator.place + 1}"</text>
-        </g>
-      }
-    </svg>
+    <div class="plan plan-{level.name}">
+      <svg viewBox="-540 -260 1080 1350" role="img" aria-label={label}>
+        <rect class="sidewalk" x="-3000" y={curb_z - 90.0} width="6000" height="1000"/>
+        children()
+        for spectator in crowd_at(round, level) {
+          // The keyboard and screen readers pick from the crowd in the street, and not from here.
+          <g
+            role="presentation"
+            class="marker"
+            class.seen={answer?.pause.watched == spectator.place}
+            class.chosen={answer?.picked == spectator.place}
+            transform="translate({spectator.face.x} {spectator.face.z})"
+            on.click={on.pick(spectator.place)}
+          >
+            <circle r="46"/>
+            <text y="21">"{spectator.place + 1}"</text>
+          </g>
+        }
+      </svg>
+    </div>
     <figcaption>
       <span class="key-sight">"Sight lines"</span>
       <span class="key-nose">"Nose"</span>
