@@ -1,7 +1,9 @@
 import test_tabs { css, open_tab, wait }
 import ./player {
-  march_on, middle, open_parade, open_still_parade, pick, wait_for_pause, watched_number,
+  march_on, middle, open_parade, open_still_parade, open_still_tab, pick, skip_into, wait_for_pause,
+  watched_number,
 }
+import ./rules/samples
 
 with test_tabs
 
@@ -122,4 +124,22 @@ test "after four pauses a new mayor is announced, and he's the one who arrives" 
   name = new[0].strip_prefix("Here’s Mayor ") else panic("nobody was announced")
   expect tab.count(css(".stage .painted")) == 1
   expect tab.count(css(".stage .mayor-{name.lower_ascii()}")) == 1
+}
+
+test "after each pick, its flag's color and meaning are beside the outcome" {
+  (round, number, lean, meaning) = each(
+    (0, "1", "away", "Pushed against it"),
+    (1, "4", "exact", "Spot on"),
+    (4, "4", "toward", "Pulled with the nose"),
+  )
+
+  tab = open_still_tab()
+  skip_into(tab, samples.a, round)
+  expect tab.count(css(".flag")) == 0
+  tab.press(number)
+
+  // Turning his head by hand doesn't change what the pick was.
+  tab.type(css("input"), each("-25", "25"))
+  expect tab.texts(css("h2 + .flag.lean-{lean}")) == [meaning]
+  expect tab.count(css(".flags .lean-{lean}:nth-child({round + 1})")) == 1
 }

@@ -122,3 +122,13 @@ test "the lines of the replay and the chart are painted, each in its own color" 
   expect colors_on(tab, "chart", ".all-nose").any(red => red.r - red.g > 100)
   expect colors_on(tab, "chart", ".fit").any(ink => max(ink.r, ink.g) < 60)
 }
+
+test "the flag beside the outcome is painted as the one in the masthead is" {
+  browser_only()
+  tab = open_still_parade(1280, 800)
+  tab.press("{watched_number(tab)}")
+  tab.screenshot("flag")
+  for flag in [".flags i:first-child", ".flag i"] {
+    expect colors_on(tab, "flag", flag).any(green => (green.r, green.g, green.b) == (58, 168, 119))
+  }
+}

@@ -2,6 +2,8 @@
 .news { display: grid; gap: 0.4rem; align-content: start; min-height: 5.4rem }
 h2 { font-size: 1.6rem; line-height: 1.15 }
 h2.right { color: var(--right) }
+.flag { display: flex; align-items: center; gap: 0.35em; font-size: 0.9rem; font-weight: 700 }
+.flag i { flex: none; width: 1em; height: 1.1em; background: var(--lean); clip-path: polygon(0 0, 100% 0, 50% 100%) }
 ol { display: grid; gap: 0.3rem; margin: 0.3rem 0 0; padding-left: 1.3rem; list-style: decimal }
 li::marker { color: var(--nose-line); font-weight: 800 }
 
@@ -19,4 +21,8 @@ label { gap: 0.2rem; margin: 0; font-size: 0.9rem }
   h2 { font-size: 1.2rem }
   label { font-size: 0.8rem }
   button.big { padding-inline: 0.5rem }
+
+  /* The flag's line comes out of the spacing, so that a round gets no taller. */
+  .flag { font-size: 0.75rem; font-weight: 400; line-height: 1.15 }
+  .news:has(.flag) { gap: 0.15rem; margin-block: -0.25rem; line-height: 1.25 }
 }
