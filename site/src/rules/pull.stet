@@ -86,24 +86,76 @@ pub fn measure(answers: [Answer]) -> Pull {
 // One pull over several parades. Every sum is of whole numbers, so their order can't matter.
 pub fn combine(parades: [List<Answer>]) -> Pull {
   require 1 <= parades.size <= 6, parades.all(answers => is_whole_parade(answers))
-  claim result.margin_percent() >= 0
+  claim never panics
+  claim result.parades == parades.size and result.margin_percent() >= 0
+  claim result.dragged == parades.sum(total_drag)
+  claim result.found == parades.sum(total_found)
+  claim identical(result.drift, F64(parades.sum(total_miss)) / F64(24 * result.parades))
+  claim identical(result.margin, margin_for(total_scatter(parades, result.dragged), result.parades))
+  claim if result.dragged == 0 and every answers in parades { ignores_the_head(answers) } {
+    result.margin_percent() == 0
+  }
 
+  // No sum can overflow, however wild the picks.
+  proof sum_bounds(parades, total_drag, -28800, 28800)
+  proof sum_bounds(parades, total_miss, -1152, 1152)
+  proof sum_bounds(parades, total_found, 0, 24)
   count = parades.size
-  dragged = parades.sum(answers => answers.sum(drag))
+  dragged = parades.sum(total_drag)
   Pull {
     parades: count,
     dragged,
-    drift: F64(parades.sum(answers => answers.sum(miss))) / F64(24 * count),
-    margin: margin_for(parades.sum(answers => scatter(answers, dragged, count)), count),
-    found: parades.sum(answers => answers.count(answer => answer.is_right())),
+    drift: F64(parades.sum(total_miss)) / F64(24 * count),
+    margin: margin_for(total_scatter(parades, dragged), count),
+    found: parades.sum(total_found),
   }
+}
+
+pub proof fn order_makes_no_difference(first: [List<Answer>], second: [List<Answer>]) {
+  require 1 <= first.size <= 6, first.all(answers => is_whole_parade(answers))
+  require is_permutation(first, second)
+  claim identical(combine(first), combine(second))
+
+  permutation_all(second, first, answers => is_whole_parade(answers))
+  prove first.size == second.size
+  prove first.sum(total_drag) == second.sum(total_drag)
+  prove first.sum(total_miss) == second.sum(total_miss)
+  prove first.sum(total_found) == second.sum(total_found)
+  if combine(first) returns fit {
+    permutation_sum(first, second, answers => scatter(answers, fit.dragged, first.size))
+    prove total_scatter(first, fit.dragged) == total_scatter(second, fit.dragged)
+  }
+}
+
+pub fn total_drag(answers: [Answer]) -> Int {
+  claim if answers.size == 24 { -28800 <= result <= 28800 }
+
+  answers.sum(drag)
+}
+
+fn total_miss(answers: [Answer]) -> Int {
+  claim if answers.size == 24 { -1152 <= result <= 1152 }
+
+  answers.sum(miss)
+}
+
+pub fn total_found(answers: [Answer]) -> Int { answers.count(answer => answer.is_right()) }
+
+fn total_scatter(parades: [List<Answer>], dragged: Int) -> Int {
+  proved require 1 <= parades.size <= 6, parades.all(answers => is_whole_parade(answers))
+  proved require -172800 <= dragged <= 172800
+  claim never panics
+  claim result >= 0 and result == parades.sum(answers => scatter(answers, dragged, parades.size))
+
+  proof sum_bounds(parades, answers => scatter(answers, dragged, parades.size), 0, 24 << 48)
+  parades.sum(answers => scatter(answers, dragged, parades.size))
 }
 
 // The sum of the squares of what the combined slope leaves unexplained in one parade. A miss that
 // twins share can't move the slope, so it adds no doubt, and only the swing between them counts.
 fn scatter(answers: [Answer], dragged: Int, parades: ParadeCount) -> Int {
-  proved require is_whole_parade(answers)
-  claim result >= 0
+  proved require is_whole_parade(answers), -172800 <= dragged <= 172800
+  claim 0 <= result <= 24 << 48
   claim if ignores_the_head(answers) and dragged == 0 { result == 0 }
 
   answers.sum(answer => {
@@ -124,7 +176,8 @@ fn swing(answer: Answer, answers: [Answer]) -> Int {
 // Each twin accounts for half of the swing between them, and the slope explains `slope * turn` of
 // that. To keep the rest whole, it's counted in steps, with `2 * spread * parades` to a degree.
 fn unexplained_squared(swung: Int, turn: Turn, dragged: Int, parades: ParadeCount) -> Int {
-  claim result >= 0 and if swung == 0 and dragged == 0 { result == 0 }
+  proved require -96 <= swung <= 96, -172800 <= dragged <= 172800
+  claim 0 <= result <= 1 << 48 and if swung == 0 and dragged == 0 { result == 0 }
 
   steps = swung * spread * parades - 2 * dragged * turn
   steps * steps

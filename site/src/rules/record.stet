@@ -1,7 +1,9 @@
 // The player's last six parades, and one verdict over those that count.
-import ./pull { Pull }
+import ./fairness { ignores_the_head }
+import ./parade { Parade }
+import ./pull { Pull, drag, is_whole_parade }
 import ./scores { Score, counts, remember }
-import ./session { Answer }
+import ./session { Answer, Session }
 
 pub spec fn is_listed_once_each(listed: [Score]) -> Bool {
   every later in 0..listed.size {
@@ -26,11 +28,63 @@ pub fn Record.new(saved: [Score]) -> Record {
 // The list and the chart number the parades from the oldest.
 pub fn Record.number_at(self, index: Size) -> Int { @listed.size - index }
 
-fn Record.counted(self) -> List<List<Answer>> { @listed.filter_map(score => score.open()?.answers) }
+// A result gives the verdict all of its answers, or none.
+fn answers_of(score: Score) -> List<Answer> {
+  claim if counts(score) { is_whole_parade(result) } else { result.is_empty() }
+  claim every i, answer in result {
+    answer.pause == Parade(score.seed).pauses[i] and score.picks?.get(i) == answer.picked
+  }
+
+  claim if ignores_the_head(result) { result.sum(drag) == 0 }
+
+  session = score.open() else return []
+  proof fairness.a_complete_session_can_be_measured(session)
+  proof if ignores_the_head(session.answers) { fairness.ignoring_the_head_gives_no_pull(session) }
+  session.answers
+}
+
+fn Record.counted(self) -> List<List<Answer>> {
+  claim identical(result, @listed.filter(counts).map(answers_of))
+  claim result.all(answers => is_whole_parade(answers))
+
+  @listed.filter(score => score.open() is not none).map(answers_of)
+}
 
 pub fn Record.combined(self) -> Pull? {
-  claim (result?.parades else 0) == @listed.count(counts)
+  claim (result is none) == (@listed.count(counts) == 0)
+  claim if result is some(fit) {
+    fit.parades == @listed.count(counts)
+      and fit.dragged == @listed.filter(counts).sum(score => pull.total_drag(answers_of(score)))
+      and fit.found == @listed.filter(counts).sum(score => pull.total_found(answers_of(score)))
+  }
 
   counted = @counted()
   if counted.is_empty() { none } else { pull.combine(counted) }
+}
+
+// Neither the order of the parades nor a result that isn't counted can change any figure.
+pub proof fn only_the_counted_parades_matter(first: Record, second: Record) {
+  require is_permutation(first.listed.filter(counts), second.listed.filter(counts))
+  claim identical(first.combined(), second.combined())
+
+  permutation_map(first.listed.filter(counts), second.listed.filter(counts), answers_of)
+  if not first.counted().is_empty() {
+    pull.order_makes_no_difference(first.counted(), second.counted())
+  }
+}
+
+pub proof fn one_parade_gives_its_own_figures(record: Record, session: Session) {
+  require session.is_complete(), record.listed.filter(counts) == [Score.of(session)]
+  claim identical(record.combined(), some(pull.measure(session.answers)))
+
+  fairness.a_complete_session_can_be_measured(session)
+}
+
+// The habit may differ from one parade to the next.
+pub proof fn ignoring_the_head_gives_a_record_of_zero(record: Record) {
+  require every score in record.listed { ignores_the_head(answers_of(score)) }
+  claim if record.combined() is some(fit) { fit.percent() == 0 and fit.margin_percent() == 0 }
+
+  prove every answers in record.counted() { ignores_the_head(answers) and answers.sum(drag) == 0 }
+  prove record.counted().sum(pull.total_drag) == 0
 }

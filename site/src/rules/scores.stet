@@ -1,5 +1,6 @@
 // The results that the browser remembers, with the latest first.
 import json { Json }
+import ./fairness
 import ./parade { Parade, pause_count }
 import ./pull
 import ./session { Session, could_be_played }
@@ -11,6 +12,10 @@ pub Score is Json
 pub fn Score.of(session: Session) -> Score {
   require session.is_complete()
 
+  // Every parade that's played to its last pick counts, and has the picks that were made.
+  claim counts(result) and result.seed == session.seed and result.picks == session.picks()
+
+  proof fairness.a_complete_session_can_be_measured(session)
   percent = pull.measure(session.answers).percent()
   Score { seed: session.seed, percent, picks: session.picks() }
 }
@@ -31,6 +36,10 @@ pub fn Score.open(self) -> Session? {
   if picks.size != pause_count { return none }
   session = Session.resume(@seed, picks, true)
   if session.is_complete() { session } else { none }
+}
+
+pub proof fn scores_read_back(scores: List<Score>) {
+  claim json.try_decode<List<Score>>(json.encode(scores)) == scores
 }
 
 const scores_kept = 6
