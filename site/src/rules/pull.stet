@@ -147,7 +147,6 @@ fn total_scatter(parades: [List<Answer>], dragged: Int) -> Int {
   claim never panics
   claim result >= 0 and result == parades.sum(answers => scatter(answers, dragged, parades.size))
 
-  proof sum_bounds(parades, answers => scatter(answers, dragged, parades.size), 0, 24 << 48)
   parades.sum(answers => scatter(answers, dragged, parades.size))
 }
 

@@ -78,6 +78,8 @@ pub proof fn one_parade_gives_its_own_figures(record: Record, session: Session) 
   claim identical(record.combined(), some(pull.measure(session.answers)))
 
   fairness.a_complete_session_can_be_measured(session)
+  prove identical(answers_of(Score.of(session)), session.answers)
+  prove record.counted().size == 1 and identical(record.counted()[0], session.answers)
 }
 
 // The habit may differ from one parade to the next.

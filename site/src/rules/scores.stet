@@ -1,6 +1,5 @@
 // The results that the browser remembers, with the latest first.
 import json { Json }
-import ./fairness
 import ./parade { Parade, pause_count }
 import ./pull
 import ./session { Session, could_be_played }
@@ -15,7 +14,6 @@ pub fn Score.of(session: Session) -> Score {
   // Every parade that's played to its last pick counts, and has the picks that were made.
   claim counts(result) and result.seed == session.seed and result.picks == session.picks()
 
-  proof fairness.a_complete_session_can_be_measured(session)
   percent = pull.measure(session.answers).percent()
   Score { seed: session.seed, percent, picks: session.picks() }
 }
