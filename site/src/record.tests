@@ -256,3 +256,16 @@ test "a tab that couldn't save doesn't bring back what another tab has forgotten
   second.click("Your record")
   expect rows(second) == [row_b]
 }
+
+test "once forgetting a parade has made room, the one that didn't fit is saved" {
+  set_time_limit(120s)
+  tab = open_with([b, a])
+  skip_into(tab, c, 23)
+  tab.set_storage_full(true)
+  play_on(tab, c, 23)
+  tab.set_storage_full(false)
+  for button in ["Your record", "Forget Parade 1", "Forget it"] { tab.click(button) }
+  second = open_still_tab()
+  second.click("Your record")
+  expect rows(tab) == [row_c, row_b] and rows(second) == [row_c, row_b]
+}
