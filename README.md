@@ -37,11 +37,20 @@ The proofs are about whole degrees, the order of play, what's saved and the resu
 | "Nose-proof" has to be earned. | You get it just when you found at least 12 of the 24, showed no clear lean, and your pull, without its sign, and your margin add up to 20 or less. With no clear lean, a larger sum is "Too scattered to call", and otherwise finding fewer than 12 is "Not the nose’s fault". All of this goes by the rounded figures that you read. | Showing the headline, and the sentence that goes with it. |
 | It doesn't blame the nose unfairly. | Each look comes as often with the head turned left as right. If you always give the same look the same answer, however wrong, you get 0%, give or take 0, and your headline is "Nose-proof", or "Not the nose’s fault" if you found fewer than 12. | The page shows that percentage and headline. |
 | A reload keeps your place. | Any session's bookmark reads back from JSON, and opens with the same parade, picks, pause and screen, except that a march opens at its end. Opening a bookmark never makes up a pick. | The page saves the bookmark at each step, and opens it as it loads. Each tab has its own, and the game still plays if storage is damaged or full. |
-| Your last six results are remembered. | Adding a new parade's result puts it first, and keeps just the five before it, in order. A parade that's already listed keeps its first result, and isn't listed again. | A parade is added at its last pick, tabs share the list, and the others are shown beside your result. |
+| Your last six results are remembered. | Adding a new parade's result puts it first, and keeps just the five before it, in order. A parade that's already listed keeps its first result, and isn't listed again. | A parade is added at its last pick, and tabs share the list. |
+| The record's verdict comes from just the counted parades on its list. | The list has at most six parades, each once, whatever was saved. One counts just when it has 24 picks that could have been played, as every parade that you finish has. The number found and the pull are summed over all the picks of those that count, and the pull goes to the nearest percent, with halves away from zero. Neither their order nor an uncounted result changes any figure. The verdict follows the rules above, with half of all the picks in place of 12. | The margin's size: it matches a plain fit for one to six parades, and for two and for six it reaches a simulated player's average pull about 95% of the time. Showing the verdict, the chart and the list. |
+| A record of one parade is that parade. | If just one parade counts, the record has all of that parade's own figures, from which the headline comes. | The page shows the same figures, headline and sentence. |
+| The record doesn't blame the nose unfairly. | If within each parade you give the same look the same answer, the record is 0%, give or take 0, even if your answers change between parades. | The page shows that. |
+| Forgetting asks first, and lasts. | Taking a parade off a list keeps all the others, in order. The page calls its code for "Forget" and "Forget all" only after a yes, going by Stet's experimental model of a page. | Saving that, also when storage is full. A reload doesn't bring a parade back, and other tabs keep their places. |
+| Looking changes nothing. | A counted result opens with its own parade and picks. | Opening the record, a parade and its replays leaves all that's saved as it was. |
+| The record fits, and works by keyboard. | | It opens at its top in eight windows, and at every eighth width from 320 to 1280, with a mouse or a touch screen, it doesn't scroll sideways. |
+| A result's replay leads on. | "Its twin" finds a pause of the same parade with the same look and the opposite turn. | The buttons, which don't wrap around. |
+| The result is short on a phone. | | At 360 wide it's under 3,500 pixels long, and from 320 up every pause's five facts are there, with none cut off. |
+| The plan's numbers take no taps when they're under 24 pixels apart. | | At each level, in windows just on each side of that, for the plan's width and for its height. |
 | The result and its replays open at their top. | | In eight windows, from 568 by 230 up, the result's score and headline are in view, and so are a replay's heading and sentence. Escape and "Close" close a replay. |
 | "Band" stays beside "Start over". | | At pause 18, at every eighth width from 320 to 1280, with a mouse or a touch screen, nothing in the masthead overlaps and the page doesn't scroll sideways. Where room is short, the title takes two lines. |
 
-Two conditions are checked at run time: that the pull is measured on a whole parade, and that its margin isn't negative. Both are proved of every complete session. Nothing proves that the page never panics. The build checks that its code makes no request and has no link or picture address to send data in (package.stet), though that doesn't cover the style sheets.
+Two conditions are checked at run time: that the pull is measured on a whole parade, and that its margin isn't negative. Both are proved of every complete session, and of the record. Nothing proves that the page never panics. The build checks that its code makes no request and has no link or picture address to send data in (package.stet), though that doesn't cover the style sheets.
 
 ## Choices that the brief left open
 
@@ -52,17 +61,23 @@ Two conditions are checked at run time: that the pull is measured on a whole par
 - The gaps of 12°, 8° and 6° were chosen by eye, and haven't been tried on a group of people. They hide a small pull: a very steady player with a true pull of 10% seldom misses by a whole spectator, and reads about 2%. The replays also teach you as you go, so this is a game and not a lab test.
 - Each tab has its own parade, and closing the tab ends it, since a parade takes only a few minutes.
 - A parade counts from its 24th pick, so "Start over" at the last replay keeps the result.
+- The record numbers its parades from the oldest that's listed, so that the chart and the list can be matched. The numbers shift when one goes. The chart plots the rounded figures.
+- An opened parade has no "Your record" button, since its "Back" goes there. It stays open if another tab forgets it.
+- "Previous" and "Next" go in the order of the pauses, however the table is sorted.
+- The 24 pixels are between the middles of the plan's nearest two numbers, at any level. So on most phones the five take taps, and the seven and the nine don't.
+- If storage is full, a new parade is in that tab's record until a reload. If the browser won't even save a shorter list, "Forget" says so and leaves the parade listed. "Forget all" needs no room.
+- Nothing is kept of a forgotten parade, so if a duplicate of its tab goes on to finish it, that's a new result.
 - The cork and the tomato count as different noses. At a 25° turn they share 77% of their outline, and the cork's flat end and nostrils tell them apart.
 
 ## The code
 
 | In site/src | What it has |
 |-|-|
-| rules/ | Levels, heads, pauses, the session, the pull and what's saved. All of the claims are here, but for the headline's in views/words.stet |
+| rules/ | Levels, heads, pauses, the session, the pull, the record and what's saved. All of the claims are here, but for the headline's in views/words.stet and two about forgetting in app.stet |
 | model/ | Solids, eyes and poses in three dimensions, flattened into polygons |
-| views/ | The street, the replay and the results, each with its style sheet |
-| game.stet, saved.stet, band.stet | The state, what's remembered, and the sound |
+| views/ | The street, the replay, the results and the record, each with its style sheet |
+| game.stet, screens.stet, saved.stet, band.stet | The state, which screen shows, what's remembered, and the sound |
 | player.tests | A player for the page tests, who knows only what's drawn |
 | paint.tests | The screenshot tests. site/test/paint.sh runs them, and site/host/screenshots.mjs decodes their pictures |
 
-It uses Stet's look, icons, dialog, tooltips, shortcuts and data table. It leaves out the shortcuts' palette and help sheet, since the only shortcuts are the numbers that the spectators wear. Tests check that the band plays without an error, but not how it sounds.
+It uses Stet's look, icons, dialog, toasts, tooltips, shortcuts and data table. It leaves out the shortcuts' palette and help sheet, since the only shortcuts are the numbers that the spectators wear. Tests check that the band plays without an error, but not how it sounds.
