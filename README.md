@@ -11,6 +11,15 @@ Click or tap a spectator, or press their number, and press Enter to march on. Af
 
 The page is HTML and SVG, written in Stet. Stet's pages are experimental, and this one has only been tried in Chromium.
 
+## Turning his head
+
+After a pick, the slider turns his head up to 45° to the left and to the right, in whole degrees, by mouse, touch or keyboard. It starts at the pause's own turn. The street and the plan follow it, and the turn is shown beside it, as in "40° left", which is also what a screen reader hears.
+
+- However you turn his head, his gaze stays on the same spectator.
+- Turning it changes no pick, no result and nothing that's saved. The outcome, its flag and its sentence tell of the pause as it was asked.
+- A whole pupil always shows, and that outranks the 45°. Where turning further from his gaze would leave neither pupil whole, that end of the slider stops at the last degree that shows one, and says why.
+- "March on" sets off from wherever you left his head. By himself he still turns no further than 25°.
+
 ## Your record
 
 One parade is a rough measure, so "Your record" adds up the last six. Its button is on the welcome screen and the result whenever a parade is remembered. It has one verdict, a chart with the oldest parade at the left, and a list with the latest first.
@@ -18,7 +27,7 @@ One parade is a rough measure, so "Your record" adds up the last six. Its button
 - The verdict comes from just the counted parades on the list, each whole and once, in whatever order you played them. A record of one parade gives that parade's own figures and headline.
 - The pull, the margin and the headline are worked out as for one parade, over all the picks. Halves round away from zero, and twins always come from the same parade. So if within each parade you give the same look the same answer, your record says 0%, give or take 0.
 - A result from before there was a record, or one whose saved picks don't make a whole parade, keeps its place among the six but isn't counted.
-- "Open" shows a parade's result again. Looking changes nothing that's saved, and a reload returns to your welcome screen or your own result.
+- "Open" shows a parade's result again, with its name from the list above its score. It keeps that name while it's open. Looking changes nothing that's saved, and a reload returns to your welcome screen or your own result.
 - "Forget" and "Forget all" ask first. A reload never brings a parade back, and no tab loses its place.
 
 ## The rules that it keeps
