@@ -44,7 +44,7 @@ view Page() {
     <Masthead/>
     match screens.shown {
       :record => <YourRecord/>
-      :opened(session) => <OpenedResults session={session}/>
+      :opened(name, session) => <OpenedResults name={name} session={session}/>
       :game if game.session.phase == :finished => <OwnResults/>
       :game => <div class="theater">
         <Stage/>

@@ -122,6 +122,18 @@ test "the record, and a parade that's opened from it, open at their top in any w
   }
 }
 
+test "an opened parade's name is above its score, and both are in view with the headline" {
+  set_time_limit(120s)
+  (width, height) = each(windows)
+  tab = open_with([b, a])
+  tab.resize(width, height)
+  for button in ["Your record", "Open Parade 1"] { tab.click(button) }
+  [name, score, headline] =
+    tab.bounding_boxes(css(".summary :is(.name, .eyebrow, h2)")) else panic("a line is missing")
+  expect name.y >= 0.0 and name.y + name.height <= score.y
+  expect headline.y + headline.height <= F64(height)
+}
+
 test "from 320 pixels up, the record never scrolls sideways, and nor does its list" {
   set_time_limit(120s)
   tab = open_blank_tab()

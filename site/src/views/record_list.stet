@@ -49,7 +49,10 @@ pub view RecordList(record: Record) {
 view Actions(entry: Entry) {
   <div class="buttons">
     if entry.score.open() is some(session) {
-      <button aria-label="Open {entry.title}" on.click={screens.show(:opened(session))}>
+      <button
+        aria-label="Open {entry.title}"
+        on.click={screens.show(:opened(entry.title, session))}
+      >
         "Open"
       </button>
     }

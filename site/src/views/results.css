@@ -1,5 +1,6 @@
 .results { display: grid; grid-template-columns: minmax(0, 2fr) minmax(0, 3fr); gap: 1.5rem 2.5rem; padding: 1.75rem 2rem; border-radius: 1rem; background: var(--paper) }
 .summary { display: grid; gap: 0.9rem; align-content: center }
+.name { font: 700 1.4rem / 1.2 var(--font-heading) }
 h2 { font-size: 2.3rem; line-height: 1.1; outline: none; scroll-margin-top: 10rem }
 .aside { color: #665a6e; font-size: 0.9rem }
 .more { display: grid; grid-column: 1 / -1; grid-template-columns: minmax(0, 1fr); gap: 0.75rem; padding-top: 1.25rem; border-top: 1px solid #e7d9c0 }

@@ -19,18 +19,21 @@ pub view OwnResults() {
   </Results>
 }
 
-pub view OpenedResults(session: Session) {
-  <Results session={session}>
+pub view OpenedResults(name: Str, session: Session) {
+  <Results name={name} session={session}>
     <button class="primary big" on.click={screens.show(:record)}>"Back"</button>
   </Results>
 }
 
-view Results(session: Session, children: view()) {
+view Results(name: Str? = none, session: Session, children: view()) {
   live fit = pull.measure(session.answers)
 
   <article class="results">
     <section class="summary" aria-label="Your result">
-      <p class="eyebrow">"You found {session.score()} of {pause_count}"</p>
+      <div>
+        if name is some(shown) { <p class="name">{shown}</p> }
+        <p class="eyebrow">"You found {session.score()} of {pause_count}"</p>
+      </div>
       <h2 tabindex="-1" autofocus>{words.headline(@fit.verdict())}</h2>
       <verdict.Figures fit={@fit}/>
       <p class="aside">
