@@ -30,9 +30,17 @@ pub live way_to_go = match @session.phase {
 pub live is_changing_heads =
   @session.phase == :marching and @session.round > 0 and @session.round % pauses_per_head == 0
 
+// The old head leaves as the player left it. That turn could hide a new head's pupils, so he starts
+// from the last pause's own.
+live march_start = if @is_changing_heads {
+  Pose.at(@session.parade.pauses[@session.round - 1])
+} else {
+  @departure
+}
+
 pub live pose = match @session.phase {
   :waiting => march.looking_about(@sway_seconds)
-  :marching => march.between(@departure, Pose.at(@session.pause()), @progress, @sway_seconds)
+  :marching => march.between(@march_start, Pose.at(@session.pause()), @progress, @sway_seconds)
   else => Pose { ..Pose.at(@session.pause()), turn: F64(@shown_turn) }
 }
 

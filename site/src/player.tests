@@ -5,6 +5,8 @@ import ./model/outline { Outline, Point }
 import ./rules/bookmark { Bookmark }
 import ./rules/scores { Score }
 
+pub const slider = "Turn his head. His gaze won’t budge."
+
 pub fn open_parade() -> BrowserTab {
   tab = open_tab("/")
   tab.set_frame_rate(2)
@@ -55,9 +57,20 @@ pub fn play_on(tab: BrowserTab, score: Score, round: Int) {
   }
 }
 
+// Makes this result's pick at a pause, and stays for the replay. Pauses are numbered from 1.
+pub fn play_to(tab: BrowserTab, score: Score, pause: Int) {
+  skip_into(tab, score, pause - 1)
+  tab.press("{picks_of(score)[pause - 1] + 1}")
+}
+
 pub fn finish(tab: BrowserTab, score: Score) {
   skip_into(tab, score, 23)
   play_on(tab, score, 23)
+}
+
+pub fn all_saved(tab: BrowserTab) -> List<Text?> {
+  tab.stored_keys(:local).map(key => tab.stored(:local, key))
+    + tab.stored_keys(:session).map(key => tab.stored(:session, key))
 }
 
 pub fn wait_for_pause(tab: BrowserTab) {
@@ -86,6 +99,15 @@ pub fn corners(tab: BrowserTab, polygon: Str) -> Outline {
 pub fn middle(tab: BrowserTab, polygon: Str) -> (F64, F64) {
   all = corners(tab, polygon)
   (all.sum(corner => corner.x) / F64(all.size), all.sum(corner => corner.y) / F64(all.size))
+}
+
+pub fn line_end(tab: BrowserTab, line: Str) -> (F64, F64) {
+  (numbers(tab, line, "x2")[0].round(), numbers(tab, line, "y2")[0].round())
+}
+
+pub fn marker_at(tab: BrowserTab, marker: Str) -> (F64, F64) {
+  at = numbers(tab, marker, "transform")
+  (at[0].round(), at[1].round())
 }
 
 pub fn spectator_at(tab: BrowserTab, number: Int) -> List<F64> {

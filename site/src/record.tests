@@ -1,5 +1,5 @@
 import test_tabs { BrowserTab, css }
-import ./player { finish, open_still_tab, open_with, play_on, skip_into }
+import ./player { all_saved, finish, open_still_tab, open_with, play_on, skip_into }
 import ./rules/samples { a, b, c, d, flawless, played }
 import ./rules/scores { Score }
 
@@ -123,11 +123,6 @@ fn open_after_c() -> BrowserTab {
   tab = open_with([b, a])
   finish(tab, c)
   tab
-}
-
-fn all_saved(tab: BrowserTab) -> List<Text?> {
-  tab.stored_keys(:local).map(key => tab.stored(:local, key))
-    + tab.stored_keys(:session).map(key => tab.stored(:session, key))
 }
 
 test "Open shows a parade's result again, and looking changes nothing that's saved" {

@@ -1,21 +1,10 @@
 import test_tabs { BrowserTab, css }
 import ./player {
-  march_on, middle, nose_bearing, nose_offset, numbers, open_parade, pick, spectator_at,
-  watched_number,
+  line_end, march_on, marker_at, middle, nose_bearing, nose_offset, numbers, open_parade, pick,
+  slider, spectator_at, watched_number,
 }
 
 with test_tabs
-
-const slider = "Turn his head. His gaze won’t budge."
-
-fn line_end(tab: BrowserTab, line: Str) -> (F64, F64) {
-  (numbers(tab, line, "x2")[0].round(), numbers(tab, line, "y2")[0].round())
-}
-
-fn marker_at(tab: BrowserTab, marker: Str) -> (F64, F64) {
-  at = numbers(tab, marker, "transform")
-  (at[0].round(), at[1].round())
-}
 
 test "the replay draws both sight lines to the watched spectator, and only after the pick" {
   tab = open_parade()
@@ -87,8 +76,6 @@ test "turning his head by hand moves his nose and not his gaze, and doesn't carr
   number = watched_number(tab)
   pick(tab, 1)
 
-  // model/figure.tests checks that a pupil shows over just this range.
-  expect tab.attribute(slider, "min") == "-25" and tab.attribute(slider, "max") == "25"
   for turn in [-25, 25, 3] {
     tab.type(slider, "{turn}")
     expect nose_bearing(tab) == turn and (nose_offset(tab) < 0.0) == (turn < 0)

@@ -2,6 +2,7 @@ import ../rules/heads { Mayor, Nose, Pupils, Sockets }
 import ./every_case { every_pause }
 import ./march
 import ./outline { Point, encloses }
+import ./reach { Reach }
 
 fn overlap(a: [Point], b: [Point]) -> Bool {
   a.any(point => encloses(b, point)) or b.any(point => encloses(a, point))
@@ -30,7 +31,9 @@ test "every face shows a whole pupil at every pause" {
   expect every_pause().filter(pause => not shows_a_whole_pupil(Figure(head, Pose.at(pause)))) == []
 }
 
-test "every face shows a whole pupil wherever the replay's slider turns it" {
+fn every_gaze() -> Set<Int> { Set.of(every_pause().map(pause => pause.gaze())) }
+
+test "the slider reaches just those turns up to 45° at which the face shows a whole pupil" {
   set_time_limit(120s)
   head = Head {
     mayor: :bumble,
@@ -39,9 +42,16 @@ test "every face shows a whole pupil wherever the replay's slider turns it" {
     nose: each(Nose.all),
   }
 
-  for gaze in Set.of(every_pause().map(pause => pause.gaze())) {
-    poses = List.filled_by(51, step => Pose { turn: F64(step - 25), gaze: F64(gaze) })
-    expect poses.filter(pose => not shows_a_whole_pupil(Figure(head, pose))) == []
+  for gaze in every_gaze() {
+    ends = Reach(head, gaze)
+    expect -45 <= ends.left <= -25 and 25 <= ends.right <= 45
+
+    // Only a turn away from his gaze is ever cut short.
+    expect (gaze > 0 or ends.left == -45) and (gaze < 0 or ends.right == 45)
+    for turn in -45..=45 {
+      pose = Pose { turn: F64(turn), gaze: F64(gaze) }
+      expect shows_a_whole_pupil(Figure(head, pose)) == (ends.left <= turn <= ends.right)
+    }
   }
 }
 
@@ -71,6 +81,24 @@ test "a whole pupil shows all through a march" (head: Head, from: u8, to: u8, st
   for step in 0..=10 {
     pose = march.between(first, last, F64(step) / 10.0, F64(start) + F64(step) / 5.0)
     expect shows_a_whole_pupil(Figure(head, pose))
+  }
+}
+
+test "a whole pupil shows all through a march from either end of the slider" (
+  head: Head,
+  from: u8,
+  to: u8,
+  start: u8,
+) {
+  pauses = every_pause()
+  (gaze, last) = (pauses[from % pauses.size].gaze(), Pose.at(pauses[to % pauses.size]))
+  ends = Reach(head, gaze)
+  for turn in [ends.left, ends.right] {
+    first = Pose { turn: F64(turn), gaze: F64(gaze) }
+    for step in 0..=20 {
+      pose = march.between(first, last, F64(step) / 20.0, F64(start) + F64(step) / 10.0)
+      expect shows_a_whole_pupil(Figure(head, pose))
+    }
   }
 }
 

@@ -1,5 +1,6 @@
 // The card beside the street, which says what's happening and what to do next.
 import ../game
+import ../model/reach { Reach }
 import ../rules/parade { pause_count, pauses_per_head }
 import ../rules/pull
 import ../rules/session { Answer }
@@ -74,6 +75,8 @@ view Outcome(answer: Answer) {
 }
 
 view Review(answer: Answer) {
+  live ends = Reach(game.session.head(), answer.pause.gaze())
+
   <overhead.Replay
     round={game.session.round}
     answer={answer}
@@ -84,8 +87,8 @@ view Review(answer: Answer) {
     "Turn his head. His gaze won’t budge."
     <input
       type="range"
-      min="-25"
-      max="25"
+      min={@ends.left}
+      max={@ends.right}
       aria-valuetext={words.angle(game.shown_turn)}
       value={game.shown_turn}
       on.input={game.try_turn(value)}

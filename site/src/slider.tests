@@ -1,0 +1,172 @@
+// Turns the mayor's head by hand, in the samples' parade A.
+import test_tabs { BrowserTab, css, open_blank_tab, open_tab, wait }
+import ./model/reach { Reach }
+import ./player {
+  all_saved, face_in, line_end, marker_at, nose_bearing, nose_offset, open_still_tab, play_to,
+  skip_into, slider, wait_for_pause, watched_number,
+}
+import ./rules/parade { Parade }
+import ./rules/samples { a }
+
+with test_tabs
+
+fn open_at(pause: Int) -> BrowserTab {
+  tab = open_still_tab()
+  play_to(tab, a, pause)
+  tab
+}
+
+fn reading(tab: BrowserTab) -> Text { tab.attribute(slider, "aria-valuetext") else "" }
+
+// The street and the plan both have this turn, and both eyes on this spectator.
+fn expect_pose(tab: BrowserTab, turn: Int, number: Int) {
+  expect nose_bearing(tab) == turn and tab.value(slider) == "{turn}"
+  expect if turn == 0 { nose_offset(tab).abs() < 1.0 } else { nose_offset(tab) * F64(turn) > 0.0 }
+  expect watched_number(tab) == number and tab.texts(css(".seen")) == ["{number}"]
+  for line in [".scalp + .sight-line", ".sight-line + .sight-line"] {
+    expect line_end(tab, line) == marker_at(tab, ".seen")
+  }
+}
+
+test "a mouse or a finger drags him to 45° left, and the words still tell of the pause" {
+  set_time_limit(120s)
+  is_touched = each(false, true)
+  tab = open_blank_tab()
+  if is_touched { tab.add_touch_screen() }
+  tab.set_reduced_motion(true)
+  tab.visit("/")
+  play_to(tab, a, 1)
+  expect reading(tab) == "10° right"
+  (news, marker) = (tab.texts(css(".news > *")), tab.bounding_box(css(".seen")))
+  track = tab.bounding_box(slider)
+  (thumb, y) = (track.width * 55.0 / 84.0, track.height / 2.0)
+  if is_touched {
+    tab.finger_down(slider, thumb, y)
+    for x in [thumb / 2.0, 1.0] { tab.finger_move(slider, x, y) }
+    tab.finger_up()
+  } else {
+    tab.point_at(slider, thumb, y)
+    tab.pointer_down()
+    tab.point_at(slider, 1.0, y)
+    tab.pointer_up()
+  }
+
+  expect reading(tab) == "45° left"
+  expect_pose(tab, -45, 2)
+  expect tab.texts(css(".news > *")) == news and tab.bounding_box(css(".seen")) == marker
+  expect news[2]
+    == "His nose pointed 10° right, and your pick went against it, 12° left of his gaze."
+}
+
+test "the arrows turn him a degree at a time, and no further than 45°" {
+  tab = open_at(3)
+  expect reading(tab) == "25° right"
+  for turn in 26..=30 {
+    tab.press_in(slider, "right")
+    expect_pose(tab, turn, 5)
+  }
+
+  expect reading(tab) == "30° right"
+  for key in ["end", "right"] {
+    tab.press(key)
+    expect reading(tab) == "45° right"
+    expect_pose(tab, 45, 5)
+  }
+}
+
+test "Home and End go to 45° each way, and halfway between is 0°" {
+  tab = open_at(14)
+  expect reading(tab) == "25° left"
+  for (key, words, turn) in [("home", "45° left", -45), ("end", "45° right", 45)] {
+    tab.press_in(slider, key)
+    expect reading(tab) == words
+    expect_pose(tab, turn, 4)
+  }
+
+  tab.click(slider)
+  expect reading(tab) == "0°"
+  expect_pose(tab, 0, 4)
+}
+
+test "an end of the slider stops short where going on would leave no pupil whole" {
+  tab = open_at(1)
+  for key in ["end", "right"] {
+    tab.press_in(slider, key)
+    expect reading(tab) == "39° right"
+    expect_pose(tab, 39, 2)
+  }
+}
+
+// model/figure.tests checks that a whole pupil shows over just this range.
+test "at every pause, the slider has that face's ends, and his gaze holds at both" {
+  set_time_limit(120s)
+  dealt = Parade(5)
+  tab = open_still_tab()
+  skip_into(tab, a, 0)
+  for round, pause in dealt.pauses {
+    tab.press("1")
+    expect tab.value(slider) == "{pause.turn}"
+    ends = Reach(dealt.heads[round / 4], pause.gaze())
+    for (key, turn) in [("home", ends.left), ("end", ends.right)] {
+      tab.press_in(slider, key)
+      expect_pose(tab, turn, pause.watched + 1)
+    }
+
+    tab.press("enter")
+  }
+}
+
+test "the march sets off from where his head was left, and ends at the next pause's own turn" {
+  tab = open_tab("/")
+  play_to(tab, a, 14)
+  tab.type(slider, "45")
+  (face, offset) = (face_in(tab, ".stage"), nose_offset(tab))
+  tab.click("March on")
+  expect face_in(tab, ".stage") == face
+  wait(100ms)
+  expect 0.9 * offset < nose_offset(tab) < offset
+
+  wait_for_pause(tab)
+  paused = face_in(tab, ".stage")
+  tab.press("6")
+  expect reading(tab) == "20° right" and face_in(tab, ".stage") == paused
+  expect_pose(tab, 20, 6)
+}
+
+// The old head and the new one, as the march between them begins.
+fn heads_after(turn: Int) -> (Text, Text) {
+  tab = open_tab("/")
+  play_to(tab, a, 16)
+  tab.type(slider, "{turn}")
+  face = face_in(tab, ".stage")
+  tab.click("March on")
+  expect face_in(tab, ".stage .mayor-quibble") == face
+  (face, face_in(tab, ".stage .painted:not(.mayor-quibble)"))
+}
+
+test "the old head leaves as it was left, and the new one doesn't take over its turn" {
+  (turned, unturned) = (heads_after(-45), heads_after(25))
+  expect turned.0 != unturned.0 and turned.1 == unturned.1
+}
+
+test "turning his head saves nothing, and a reload puts it back" {
+  tab = open_at(16)
+  before = (tab.screen(), all_saved(tab))
+  tab.type(slider, "-40")
+  expect reading(tab) == "40° left" and all_saved(tab) == before.1
+  tab.reload()
+  expect tab.screen() == before.0 and tab.has_text(css(".progress"), "Pause 16 of 24")
+  expect reading(tab) == "25° right"
+}
+
+test "turning his head at the last pause changes neither the result nor its replay" {
+  tab = open_at(24)
+  before = all_saved(tab)
+  tab.press_in(slider, "home")
+  expect reading(tab) == "45° left" and all_saved(tab) == before
+  tab.click("See your chart")
+  expect tab.is_visible("You found 13 of 24")
+  expect tab.texts(css(".figure > *")) == ["15%", "nose pull, give or take 15"]
+  tab.click("Replay 24")
+  expect nose_bearing(tab) == -10
+}
