@@ -1,7 +1,7 @@
 // Measures where things are, in windows of many sizes.
 import json
 import test_tabs { BrowserTab, css, open_blank_tab }
-import ./player { finish, open_still_parade, open_with, skip_to }
+import ./player { finish, open_still_parade, open_with, play_to, skip_to, slider }
 import ./rules/bookmark { Bookmark }
 import ./rules/samples { a, b, c, d, played }
 import ./rules/scores { Score }
@@ -213,5 +213,50 @@ test "the plan's numbers take a tap just where they're 24 pixels apart, and the 
   if not has_room {
     tab.tap(css(".spectator", text: "2"))
     expect tab.texts(css(".spectator.picked")) == ["2"]
+  }
+}
+
+fn open_replay(is_touched: Bool, pause: Int) -> BrowserTab {
+  tab = open_blank_tab()
+  if is_touched { tab.add_touch_screen() }
+  tab.set_reduced_motion(true)
+  tab.visit("/")
+  play_to(tab, a, pause)
+  tab
+}
+
+test "a round is no taller than it was before the slider had a reading" {
+  set_time_limit(120s)
+  tab = open_replay(false, 14)
+
+  // The page's height and the plan's, as measured then.
+  for (width, height, page, plan) in [
+    (320, 568, 608.22, 170.56), (360, 740, 740.0, 285.2), (667, 375, 375.0, 261.8),
+  ] {
+    tab.resize(width, height)
+    for turn in [-45, 45, 0] {
+      tab.type(slider, "{turn}")
+      expect tab.bounding_box(css("html")).height <= page
+      expect tab.bounding_box(css(".overhead svg")).height.is_near(plan, 0.01)
+      expect not tab.overflows_horizontally(css("html"))
+    }
+  }
+}
+
+test "from 320 pixels up, the reading fits beside the slider, and doesn't change its length" {
+  set_time_limit(120s)
+  tab = open_replay(each(false, true), 14)
+  height = each(375, 800)
+  for width in [320, 344, 360, 390, 480, 568, 667, 844, 896, 1280] {
+    tab.resize(width, height)
+    tab.type(slider, "1")
+    before = tab.bounding_box(slider)
+    for turn in [-45, 44, 0] {
+      tab.type(slider, "{turn}")
+      [track, reading] = tab.bounding_boxes(css("input, .reading")) else panic("one is missing")
+      expect track == before and track.x + track.width <= reading.x
+      expect track.y <= reading.y and reading.y + reading.height <= track.y + track.height
+      expect not tab.overflows_horizontally(css("html, label, .reading"))
+    }
   }
 }

@@ -16,7 +16,12 @@ fn open_at(pause: Int) -> BrowserTab {
   tab
 }
 
-fn reading(tab: BrowserTab) -> Text { tab.attribute(slider, "aria-valuetext") else "" }
+// What's shown beside the slider, which is also what a screen reader hears.
+fn reading(tab: BrowserTab) -> Text {
+  shown = tab.texts(css(".reading"))[0]
+  expect tab.is_visible(shown) and tab.attribute(slider, "aria-valuetext") == shown
+  shown
+}
 
 // The street and the plan both have this turn, and both eyes on this spectator.
 fn expect_pose(tab: BrowserTab, turn: Int, number: Int) {

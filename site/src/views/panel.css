@@ -9,7 +9,12 @@ li::marker { color: var(--nose-line); font-weight: 800 }
 
 button { flex: none }
 .panel .choices :global(button.big) { flex: auto; padding-inline: 0.5rem }
-label { gap: 0.2rem; margin: 0; font-size: 0.9rem }
+
+/* The reading has a set width, so that the slider keeps its length as it's dragged. */
+label { grid-template-columns: minmax(0, 1fr) auto; align-items: center; gap: 0.2rem 0.25rem; margin: 0; font-size: 0.9rem }
+.prompt { grid-area: 1 / 1 / 2 / 3 }
+input { grid-area: 2 / 1; min-width: 0 }
+.reading { grid-area: 2 / 2; width: 8.5ch; font-weight: 700; line-height: 1; text-align: end }
 
 /* On a phone the replay goes beside the words, so that a round needs no scrolling. */
 @media (width < 56rem) or (height < 36rem) {
@@ -21,6 +26,9 @@ label { gap: 0.2rem; margin: 0; font-size: 0.9rem }
   h2 { font-size: 1.2rem }
   label { font-size: 0.8rem }
   button.big { padding-inline: 0.5rem }
+
+  /* On two lines the reading leaves the slider more room, and is still no taller than it. */
+  .reading { width: 4.75ch; font-size: 0.75rem; text-align: center }
 
   /* The flag's line comes out of the spacing, so that a round gets no taller. */
   .flag { font-size: 0.75rem; font-weight: 400; line-height: 1.15 }

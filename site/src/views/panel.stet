@@ -75,27 +75,34 @@ view Outcome(answer: Answer) {
 }
 
 view Review(answer: Answer) {
-  live ends = Reach(game.session.head(), answer.pause.gaze())
-
   <overhead.Replay
     round={game.session.round}
     answer={answer}
     head={game.session.head()}
     pose={game.pose}
   />
+  <Slider gaze={answer.pause.gaze()}/>
+  <button class="primary big" on.click={game.move_on()} autofocus>
+    if game.session.is_last_round() { "See your chart" } else { "March on" }
+  </button>
+}
+
+view Slider(gaze: Int) {
+  live ends = Reach(game.session.head(), gaze)
+  live reading = words.angle(game.shown_turn)
+
   <label>
-    "Turn his head. His gaze won’t budge."
+    <span class="prompt">"Turn his head. His gaze won’t budge."</span>
     <input
       type="range"
       min={@ends.left}
       max={@ends.right}
-      aria-valuetext={words.angle(game.shown_turn)}
+      aria-valuetext={@reading}
       value={game.shown_turn}
       on.input={game.try_turn(value)}
       on.keydown.enter.prevent={game.move_on()}
     />
+    // A screen reader hears this from the slider.
+    <span class="reading" aria-hidden="true">{@reading}</span>
   </label>
-  <button class="primary big" on.click={game.move_on()} autofocus>
-    if game.session.is_last_round() { "See your chart" } else { "March on" }
-  </button>
 }
