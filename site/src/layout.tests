@@ -260,3 +260,22 @@ test "from 320 pixels up, the reading fits beside the slider, and doesn't change
     }
   }
 }
+
+test "the note at a short end of the slider moves nothing, at every eighth width from 320 up" {
+  set_time_limit(120s)
+  tab = open_replay(false, 1)
+  var sizes = List<List<F64>>()
+  for key in ["home", "end"] {
+    tab.press_in(slider, key)
+    var heights = List<F64>()
+    for width in 320..=904 by 8 {
+      tab.resize(width, 375)
+      heights.push(tab.bounding_box(css("label")).height)
+      expect not tab.overflows_horizontally(css("html, label"))
+    }
+
+    sizes.push(heights)
+  }
+
+  expect tab.count(css(".limit")) == 1 and sizes[0] == sizes[1]
+}

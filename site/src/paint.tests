@@ -2,7 +2,7 @@
 // site/test/paint.sh runs these. After a failure, the picture is in tmp/screenshots.
 import test_tabs { BrowserTab, TestColor, browser_only, css }
 import ./model/outline { Outline, Point, encloses }
-import ./player { corners, open_still_parade, skip_to, watched_number }
+import ./player { corners, open_still_parade, skip_to, slider, watched_number }
 import ./rules/bookmark { Bookmark }
 import ./rules/parade { Parade }
 
@@ -83,6 +83,21 @@ test "a whole pupil is painted at every pause of a parade, before the pick and a
     expect tab.is_visible("Who is he watching?") and paints_a_whole_pupil(tab, "pause-{width}")
     tab.press("1")
     expect tab.count(css(".beam.core")) == 2 and paints_a_whole_pupil(tab, "pause-{width}")
+    tab.press("enter")
+  }
+}
+
+test "a whole pupil is painted at both ends of the slider, at every pause of a parade" {
+  browser_only()
+  set_time_limit(120s)
+  (width, height) = each((1280, 800), (390, 700))
+  key = each("home", "end")
+  tab = open_still_parade(width, height)
+  skip_to(tab, Bookmark { seed: 5, picks: [], has_moved_on: true })
+  for _ in 0..24 {
+    tab.press("1")
+    tab.press_in(slider, key)
+    expect paints_a_whole_pupil(tab, "{key}-{width}")
     tab.press("enter")
   }
 }

@@ -93,12 +93,30 @@ test "Home and End go to 45° each way, and halfway between is 0°" {
   expect_pose(tab, 0, 4)
 }
 
-test "an end of the slider stops short where going on would leave no pupil whole" {
-  tab = open_at(1)
-  for key in ["end", "right"] {
+// Why the slider goes no further, as it's shown and as a screen reader hears it.
+fn note(tab: BrowserTab) -> Text? {
+  shown = tab.texts(css(".limit")).first()
+  expect tab.attribute(slider, "aria-description") == shown
+  shown
+}
+
+test "an end of the slider stops short where going on would leave no pupil whole, and says so" {
+  (pause, number, (end, onward, back, other_end), words, turn) = each(
+    (1, 2, ("end", "right", "left", "home"), "39° right", 39),
+    (3, 5, ("home", "left", "right", "end"), "30° left", -30),
+  )
+
+  tab = open_at(pause)
+  expect note(tab) is none
+  for key in [end, onward] {
     tab.press_in(slider, key)
-    expect reading(tab) == "39° right"
-    expect_pose(tab, 39, 2)
+    expect reading(tab) == words and note(tab) == "Any further hides his pupils."
+    expect_pose(tab, turn, number)
+  }
+
+  for key in [back, other_end] {
+    tab.press(key)
+    expect note(tab) is none
   }
 }
 

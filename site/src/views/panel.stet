@@ -1,6 +1,6 @@
 // The card beside the street, which says what's happening and what to do next.
 import ../game
-import ../model/reach { Reach }
+import ../model/reach { Reach, widest_turn }
 import ../rules/parade { pause_count, pauses_per_head }
 import ../rules/pull
 import ../rules/session { Answer }
@@ -87,22 +87,29 @@ view Review(answer: Answer) {
   </button>
 }
 
+const limit_note = "Any further hides his pupils."
+
+// A screen reader hears the reading and the note from the slider itself.
 view Slider(gaze: Int) {
   live ends = Reach(game.session.head(), gaze)
   live reading = words.angle(game.shown_turn)
+  live is_stopped_short = game.tried_turn is some(turn)
+    and (turn == @ends.left or turn == @ends.right)
+    and turn.abs() < widest_turn
 
   <label>
     <span class="prompt">"Turn his head. His gaze won’t budge."</span>
+    if @is_stopped_short { <span class="limit" aria-hidden="true">{limit_note}</span> }
     <input
       type="range"
       min={@ends.left}
       max={@ends.right}
       aria-valuetext={@reading}
+      aria-description={if @is_stopped_short { limit_note } else { none }}
       value={game.shown_turn}
       on.input={game.try_turn(value)}
       on.keydown.enter.prevent={game.move_on()}
     />
-    // A screen reader hears this from the slider.
     <span class="reading" aria-hidden="true">{@reading}</span>
   </label>
 }
