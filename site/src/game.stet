@@ -41,7 +41,7 @@ live march_start = if @is_changing_heads {
 pub live pose = match @session.phase {
   :waiting => march.looking_about(@sway_seconds)
   :marching => march.between(@march_start, Pose.at(@session.pause()), @progress, @sway_seconds)
-  else => Pose { ..Pose.at(@session.pause()), turn: F64(@shown_turn) }
+  else => Pose.turned(@session.pause(), @shown_turn)
 }
 
 fn new_session() -> Session { Session(Random.below(1 << 48)) }
@@ -67,7 +67,13 @@ pub fn pick(place: Int) {
   if @session.is_complete() { saved.add_score(Score.of(@session)) }
 }
 
-pub fn try_turn(degrees: Int) { @tried_turn = degrees }
+pub fn try_turn(degrees: Int) {
+  // Turning his head makes no pick, leaves neither the parade nor the pause, and saves nothing.
+  claim Session.pick never called and Session.move_on never called and Session.new never called
+  claim never uses Storage
+
+  @tried_turn = degrees
+}
 
 pub fn move_on() {
   if @session.phase != :revealed { return }

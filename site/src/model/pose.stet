@@ -8,6 +8,16 @@ pub Pose is vector
 
 pub fn Pose.at(pause: Pause) -> Pose { Pose { turn: F64(pause.turn), gaze: F64(pause.gaze()) } }
 
+// A pause, with the head turned by hand.
+pub fn Pose.turned(pause: Pause, degrees: Int) -> Pose {
+  claim identical(result.turn, F64(degrees))
+
+  // However far that is, the gaze is on the watched spectator.
+  claim identical(result.gaze, F64(pause.level.bearing(pause.watched)))
+
+  Pose { ..Pose.at(pause), turn: F64(degrees) }
+}
+
 // Takes a point of a head that faces straight ahead to where this pose puts it.
 pub fn Pose.place(self, point: Vector) -> Vector {
   (tilted_y, tilted_x) = rotate(point.y, point.x, @tilt)

@@ -1,5 +1,6 @@
 // How far the player can turn the head by hand.
 import ../rules/heads { Head }
+import ../rules/pauses { Turn }
 import ./eye { Eye }
 import ./figure { Figure }
 import ./outline { Outline, encloses }
@@ -14,6 +15,10 @@ pub data Reach { left: Int, right: Int }
 // The lids turn with the head and the pupils don't, so far from his gaze they slide over both. An
 // end that would come to that stops at the last degree where a pupil is whole.
 pub fn Reach.new(head: Head, gaze: Int) -> Reach {
+  // It has room for any pause's own turn, and never goes past 45°.
+  claim every turn: Turn { result.left <= turn <= result.right }
+  claim -45 <= result.left and result.right <= 45
+
   Reach { left: -furthest(head, gaze, -1), right: furthest(head, gaze, 1) }
 }
 
