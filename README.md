@@ -37,7 +37,11 @@ The proofs are about whole degrees, the order of play, what's saved and the resu
 | Rule | Proved | Only tested |
 |-|-|-|
 | Both eyes aim at exactly one spectator. | Each pause has one bearing to look at, and only the watched spectator stands there. | Both sight lines meet that spectator's face, and both pupils lie on them, for every kind of eye and every possible pause. Page tests find 24 of 24 by laying a ruler on the drawn eyes. |
-| At least one pupil is visible. | | In the model, a whole pupil is clear of the lids, the nose, the brows and the other eye, for all 216 faces at all 168 possible pauses and every position of the slider. Poses during a march are sampled. For one parade, the page draws the model's shapes. In screenshots of one parade at three window sizes, a whole pupil is dark against its iris, before and after every pick. |
+| At least one pupil is visible. | | In the model, a whole pupil is clear of the lids, the nose, the brows and the other eye, for all 216 faces at all 168 possible pauses and every position of the slider. Poses during a march are sampled, from the slider's ends too. For one parade, the page draws the model's shapes. In screenshots of one parade at three window sizes, a whole pupil is dark against its iris, before and after every pick, and at two sizes, at both ends of the slider. |
+| The slider goes to 45°, as far as a whole pupil shows. | Its ends are never past 45°, and leave room for any pause's own turn. | For every face and gaze, it reaches just those turns up to 45° that show a whole pupil. The mouse, touch and the keys, the reading and the note. "March on" sets off from where it was left. |
+| However you turn his head, his gaze stays put. | The pose for any turn has that turn, and the watched spectator's bearing as its gaze. | The page draws that pose. At both ends of the slider, at every pause of one parade, both eyes and both sight lines are on that spectator. |
+| Turning his head changes no pick, no result and nothing that's saved. | The code that takes the slider's value makes no pick, doesn't march on or deal a new parade, and uses no storage, going by Stet's experimental model of a page. | The slider calls just that code. The outcome, its flag, its sentence, the result and its replay stay as they were. |
+| The slider's reading takes no room from a round. | | In three phone windows, the page is no taller than before and the plan is the same size. At ten widths from 320 to 1280, the reading is within the slider's height, and nothing scrolls sideways. |
 | Targets are far enough apart for the level. | Everyone else stands at least 12° from the watched spectator for the first eight pauses, 8° for the next eight, and 6° for the last. | Looking at the next spectator moves both pupils by at least 3.5% of the eyeball's width. The spectators' faces are all on the stage, and don't overlap. |
 | Left and right turns come equally often. | A finished session has 12 answers to left turns, and 12 to right turns. | The head is drawn turned that way. |
 | Each head is new. | A head stays for four pauses, and its kinds of sockets, pupils and nose come at no other pause. That's about the kinds' names. | The kinds look different: at each of the eight turns, no two share more than three quarters of their area. For noses, that compares the lit part. |
@@ -51,7 +55,7 @@ The proofs are about whole degrees, the order of play, what's saved and the resu
 | A record of one parade is that parade. | If just one parade counts, the record has all of that parade's own figures, from which the headline comes. | The page shows the same figures, headline and sentence. |
 | The record doesn't blame the nose unfairly. | If within each parade you give the same look the same answer, the record is 0%, give or take 0, even if your answers change between parades. | The page shows that. |
 | Forgetting asks first, and lasts. | Taking a parade off a list keeps all the others, in order. The page calls its code for "Forget" and "Forget all" only after a yes, going by Stet's experimental model of a page. | Saving that, also when storage is full. A reload doesn't bring a parade back, and other tabs keep their places. |
-| Looking changes nothing. | A counted result opens with its own parade and picks. | Opening the record, a parade and its replays leaves all that's saved as it was. |
+| Looking changes nothing. | A counted result opens with its own parade and picks. | Opening the record, a parade and its replays leaves all that's saved as it was. It shows its name from the list, and keeps it when another tab forgets a parade. |
 | The record fits, and works by keyboard. | | It opens at its top in eight windows, and at every eighth width from 320 to 1280, with a mouse or a touch screen, it doesn't scroll sideways. |
 | A result's replay leads on. | "Its twin" finds a pause of the same parade with the same look and the opposite turn. | The buttons, which don't wrap around. |
 | The result is short on a phone. | | At 360 wide it's under 3,500 pixels long, and from 320 up every pause's five facts are there, with none cut off. |
@@ -65,6 +69,9 @@ Two conditions are checked at run time: that the pull is measured on a whole par
 
 - The eyes are on one spectator from the pause until you march on. In between they sweep along the crowd, both aimed at one point. As one head rolls off and the next rolls on, there's a moment with no eyes on the stage, and that's fine.
 - A reload during a march goes straight to the pause that he was marching to. It also puts the replay's slider back, and hushes the band. Before the first march, it may deal a new parade.
+- "Visible" means a whole pupil. So at about half of all pauses, the slider's end that's away from his gaze stops short, somewhere from 25° to 44°, and 0° isn't in its middle. The end toward his gaze always reaches 45°, and both do when he's watching the middle spectator.
+- When the heads change, the old one rolls off as you left it, and the new one comes on as if you hadn't touched the slider.
+- On a phone the slider's reading takes two lines, to leave the slider more room.
 - Left and right are always yours, and not the mayor's. Angles are measured from the middle of his head, as seen from above.
 - The pull is the slope of your misses against his turns. At 0% the nose had no effect, at 100% you picked whoever it pointed at, and below zero you leaned against it. "Give or take" is a 95% interval, and a rough one, since you can only miss by whole spectators and not past the end of the crowd. It compares your two picks for each look, so a miss that you make both times adds no doubt.
 - The gaps of 12°, 8° and 6° were chosen by eye, and haven't been tried on a group of people. They hide a small pull: a very steady player with a true pull of 10% seldom misses by a whole spectator, and reads about 2%. The replays also teach you as you go, so this is a game and not a lab test.
@@ -82,8 +89,8 @@ Two conditions are checked at run time: that the pull is measured on a whole par
 
 | In site/src | What it has |
 |-|-|
-| rules/ | Levels, heads, pauses, the session, the pull, the record and what's saved. All of the claims are here, but for the headline's in views/words.stet and two about forgetting in app.stet |
-| model/ | Solids, eyes and poses in three dimensions, flattened into polygons |
+| rules/ | Levels, heads, pauses, the session, the pull, the record and what's saved. Most of the claims are here. The headline's are in views/words.stet, those about forgetting in app.stet, and the slider's in game.stet and model/ |
+| model/ | Solids, eyes and poses in three dimensions, flattened into polygons, and how far the slider reaches |
 | views/ | The street, the replay, the results and the record, each with its style sheet |
 | game.stet, screens.stet, saved.stet, band.stet | The state, which screen shows, what's remembered, and the sound |
 | player.tests | A player for the page tests, who knows only what's drawn |
