@@ -8,6 +8,7 @@ Click or tap a spectator, or press their number, and press Enter to march on. Af
     stet test            # needs Node 22.15 or later, and Chromium
     stet test --scripts  # also checks the pixels of screenshots
     stet prove
+    (cd site && slow/slider_paint.sh)  # the pixels at the slider's ends
 
 The page is HTML and SVG, written in Stet. Stet's pages are experimental, and this one has only been tried in Chromium.
 
@@ -94,6 +95,6 @@ Two conditions are checked at run time: that the pull is measured on a whole par
 | views/ | The street, the replay, the results and the record, each with its style sheet |
 | game.stet, screens.stet, saved.stet, band.stet | The state, which screen shows, what's remembered, and the sound |
 | player.tests | A player for the page tests, who knows only what's drawn |
-| paint.tests | The screenshot tests. site/test/paint.sh runs them, and site/host/screenshots.mjs decodes their pictures |
+| paint.tests, slider_paint.tests | The screenshot tests. site/test/paint.sh and site/slow/slider_paint.sh run them, and site/host/screenshots.mjs decodes their pictures |
 
 It uses Stet's look, icons, dialog, toasts, tooltips, shortcuts and data table. It leaves out the shortcuts' palette and help sheet, since the only shortcuts are the numbers that the spectators wear. Tests check that the band plays without an error, but not how it sounds.

@@ -2,11 +2,11 @@
 // site/test/paint.sh runs these. After a failure, the picture is in tmp/screenshots.
 import test_tabs { BrowserTab, TestColor, browser_only, css }
 import ./model/outline { Outline, Point, encloses }
-import ./player { corners, open_still_parade, skip_to, slider, watched_number }
+import ./player { corners, open_still_parade, skip_to, watched_number }
 import ./rules/bookmark { Bookmark }
 import ./rules/parade { Parade }
 
-port Screenshots {
+pub port Screenshots {
   // The red, green and blue of each pixel in a rectangle, row by row. The test fails unless the
   // whole rectangle is on the screen.
   crop(name: Str, left: Int, top: Int, width: Int, height: Int) -> List<u8>
@@ -69,7 +69,7 @@ fn is_pupil_painted(tab: BrowserTab, picture: Str, eye: Str) -> Bool {
     and ring.sum(pixel => pixel.brightness()) > 100 * ring.size
 }
 
-fn paints_a_whole_pupil(tab: BrowserTab, picture: Str) -> Bool {
+pub fn paints_a_whole_pupil(tab: BrowserTab, picture: Str) -> Bool {
   tab.screenshot(picture)
   [".stage .near-eye", ".stage .far-eye"].any(eye => is_pupil_painted(tab, picture, eye))
 }
@@ -83,21 +83,6 @@ test "a whole pupil is painted at every pause of a parade, before the pick and a
     expect tab.is_visible("Who is he watching?") and paints_a_whole_pupil(tab, "pause-{width}")
     tab.press("1")
     expect tab.count(css(".beam.core")) == 2 and paints_a_whole_pupil(tab, "pause-{width}")
-    tab.press("enter")
-  }
-}
-
-test "a whole pupil is painted at both ends of the slider, at every pause of a parade" {
-  browser_only()
-  set_time_limit(120s)
-  (width, height) = each((1280, 800), (390, 700))
-  key = each("home", "end")
-  tab = open_still_parade(width, height)
-  skip_to(tab, Bookmark { seed: 5, picks: [], has_moved_on: true })
-  for _ in 0..24 {
-    tab.press("1")
-    tab.press_in(slider, key)
-    expect paints_a_whole_pupil(tab, "{key}-{width}")
     tab.press("enter")
   }
 }
