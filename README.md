@@ -33,29 +33,35 @@ One parade is a rough measure, so "Your record" adds up the last six. Its button
 
 ## The rules that it keeps
 
-The proofs are about whole degrees, the order of play, what's saved and the result. They stop short of the views, so the geometry, the controls and all that's drawn are only tested.
+The proofs cover how a parade is dealt, the order of play, the sums behind a result, and the rules for what to save. Three things that many rules depend on are only tested:
+
+- **What you see and press.** That's the geometry, the controls, and that the page draws what the proved rules give it.
+- **The saving itself.** That's writing to the browser's storage at the right time, reading it back, and sharing it between tabs. It can fail without a warning once storage has been full, as REVIEWS.md describes.
+- **The size of the margin,** which is the "give or take". The proofs about the verdict take the margin as given, so a wrong one could give a wrong headline. In tests, the margin matches a second calculation for one to six parades. It also covers a simulated player's average pull about 95% of the time, for 18 kinds of player over one parade, and for one kind over two and over six.
+
+Below, a *look* is whom he's watching in a given crowd. A pause's *twin* has the same look, with his head turned just as far the other way.
 
 | Rule | Proved | Only tested |
 |-|-|-|
-| Both eyes aim at exactly one spectator. | Each pause has one bearing to look at, and only the watched spectator stands there. | Both sight lines meet that spectator's face, and both pupils lie on them, for every kind of eye and every possible pause. Page tests find 24 of 24 by laying a ruler on the drawn eyes. |
+| Both eyes aim at exactly one spectator. | Each pause has one direction to look in, and only the watched spectator stands there. | Both sight lines meet that spectator's face, and both pupils lie on them, for every kind of eye and every possible pause. Page tests find 24 of 24 by laying a ruler on the drawn eyes. |
 | At least one pupil is visible. | | In the model, a whole pupil is clear of the lids, the nose, the brows and the other eye, for all 216 faces at all 168 possible pauses and every position of the slider. Poses during a march are sampled, from the slider's ends too. For one parade, the page draws the model's shapes. In screenshots of one parade at three window sizes, a whole pupil is dark against its iris, before and after every pick, and at two sizes, at both ends of the slider. |
-| The slider goes to 45°, as far as a whole pupil shows. | Its ends are never past 45°, and leave room for any pause's own turn. | For every face and gaze, it reaches just those turns up to 45° that show a whole pupil. The mouse, touch and the keys, the reading and the note. "March on" sets off from where it was left. |
-| However you turn his head, his gaze stays put. | The pose for any turn has that turn, and the watched spectator's bearing as its gaze. | The page draws that pose. At both ends of the slider, at every pause of one parade, both eyes and both sight lines are on that spectator. |
-| Turning his head changes no pick, no result and nothing that's saved. | The code that takes the slider's value makes no pick, doesn't march on or deal a new parade, and uses no storage, going by Stet's experimental model of a page. | The slider calls just that code. The outcome, its flag, its sentence, the result and its replay stay as they were. |
+| The slider goes to 45°, as far as a whole pupil shows. | Each end is somewhere from 25° to 45°. | For every face and gaze, it reaches just those turns up to 45° that show a whole pupil. The mouse, touch and the keys, the turn that's shown beside it, and the note at a short end. "March on" sets off from where it was left. |
+| However you turn his head, his gaze stays put. | The pose that's worked out for any turn has that turn, and looks toward the watched spectator. | The page draws that pose. At both ends of the slider, at every pause of one parade, both eyes and both sight lines are on that spectator. |
+| Turning his head changes no pick, no result and nothing that's saved. | The code that takes the slider's value makes no pick, doesn't march on or deal a new parade, and uses no storage. | The slider calls just that code. The outcome, its flag, its sentence, the result and its replay stay as they were. |
 | The slider's reading takes no room from a round. | | In three phone windows, the page is no taller than before and the plan is the same size. At ten widths from 320 to 1280, the reading is within the slider's height, and nothing scrolls sideways. |
 | Targets are far enough apart for the level. | Everyone else stands at least 12° from the watched spectator for the first eight pauses, 8° for the next eight, and 6° for the last. | Looking at the next spectator moves both pupils by at least 3.5% of the eyeball's width. The spectators' faces are all on the stage, and don't overlap. |
 | Left and right turns come equally often. | A finished session has 12 answers to left turns, and 12 to right turns. | The head is drawn turned that way. |
-| Each head is new. | A head stays for four pauses, and its kinds of sockets, pupils and nose come at no other pause. That's about the kinds' names. | The kinds look different: at each of the eight turns, no two share more than three quarters of their area. For noses, that compares the lit part. |
+| Each head is new. | A head stays for four pauses, and no other head in the parade is dealt its kind of sockets, pupils or nose. | The kinds look different: at each of the eight turns, no two share more than three quarters of their area. For noses, that compares the lit part. |
 | A pick counts once. | A pick is taken just when he's waiting for one and someone stands there. Each pause gets one answer, and none is skipped. | The controls. |
-| The chart measures the pull. | The percentage is the sum of each miss times its turn, over the sum of the turns' squares, to the nearest percent. The verdict says that you leaned with the nose, or against it, just when that's beyond the margin on that side. It calls a pull strong from 30%, however few you found. | The margin's size: for each of 18 kinds of simulated player, it reaches their average pull in about 95% of parades. The wording. Showing the figures, the chart, the gallery and the table. |
-| "Nose-proof" has to be earned. | You get it just when you found at least 12 of the 24, showed no clear lean, and your pull, without its sign, and your margin add up to 20 or less. With no clear lean, a larger sum is "Too scattered to call", and otherwise finding fewer than 12 is "Not the nose’s fault". All of this goes by the rounded figures that you read. | Showing the headline, and the sentence that goes with it. |
+| The chart measures the pull. | The percentage is the sum of each miss times its turn, over the sum of the turns' squares, to the nearest percent. You're judged to lean with the nose, or against it, just when the pull is beyond the margin on that side. A lean with the nose counts as strong from 30%, however few you found. | That a strong lean is called "Led by the nose", a weaker one "A gentle tug", and one against the nose "Contrary by nature". Showing the figures, the chart, the gallery and the table. |
+| "Nose-proof" has to be earned. | You get it just when your pull is within the margin, the two add up to 20 or less, and you found at least 12 of the 24. If the pull is within the margin but the sum is over 20, it's "Too scattered to call". If you only found too few, it's "Not the nose’s fault". This goes by the rounded figures that you read, and ignores the pull's sign. | Showing the headline, and the sentence that goes with it. |
 | It doesn't blame the nose unfairly. | Each look comes as often with the head turned left as right. If you always give the same look the same answer, however wrong, you get 0%, give or take 0, and your headline is "Nose-proof", or "Not the nose’s fault" if you found fewer than 12. | The page shows that percentage and headline. |
-| A reload keeps your place. | Any session's bookmark reads back from JSON, and opens with the same parade, picks, pause and screen, except that a march opens at its end. Opening a bookmark never makes up a pick. | The page saves the bookmark at each step, and opens it as it loads. Each tab has its own, and the game still plays if storage is damaged or full. |
-| Your last six results are remembered. | Adding a new parade's result puts it first, and keeps just the five before it, in order. A parade that's already listed keeps its first result, and isn't listed again. | A parade is added at its last pick, and tabs share the list. |
-| The record's verdict comes from just the counted parades on its list. | The list has at most six parades, each once, whatever was saved. One counts just when it has 24 picks that could have been played, as every parade that you finish has. The number found and the pull are summed over all the picks of those that count, and the pull goes to the nearest percent, with halves away from zero. Neither their order nor an uncounted result changes any figure. The verdict follows the rules above, with half of all the picks in place of 12. | The margin's size: it matches a plain fit for one to six parades, and for two and for six it reaches a simulated player's average pull about 95% of the time. Showing the verdict, the chart and the list. |
+| A reload keeps your place. | A saved place opens with the same parade, picks and pause, at the same step, except that a march opens at its end. Opening one never makes up a pick. | The page saves your place at each step, and opens it as it loads. Each tab has its own. If storage is damaged or full, the game still plays, but a reload may lose your place. |
+| Your last six results are remembered. | Adding a new parade's result to a list puts it first, and keeps just the five before it, in order. A parade that's already listed keeps its first result, and isn't listed again. | A parade is added at its last pick, and tabs share the list. |
+| The record's verdict comes from just the counted parades on its list. | The list has at most six parades, each once, whatever was saved. One counts just when it has 24 picks that could have been played, as every parade that you finish has. The number found and the pull are summed over all the picks of those that count, and the pull goes to the nearest percent, with halves away from zero. Neither their order nor an uncounted result changes any figure. The verdict follows the rules above, with half of all the picks in place of 12. | Showing the verdict, the chart and the list. |
 | A record of one parade is that parade. | If just one parade counts, the record has all of that parade's own figures, from which the headline comes. | The page shows the same figures, headline and sentence. |
 | The record doesn't blame the nose unfairly. | If within each parade you give the same look the same answer, the record is 0%, give or take 0, even if your answers change between parades. | The page shows that. |
-| Forgetting asks first, and lasts. | Taking a parade off a list keeps all the others, in order. The page calls its code for "Forget" and "Forget all" only after a yes, going by Stet's experimental model of a page. | Saving that, also when storage is full. A reload doesn't bring a parade back, and other tabs keep their places. |
+| Forgetting asks first, and lasts. | Taking a parade off a list keeps all the others, in order. The page calls its code for "Forget" and "Forget all" only after a yes. | That it removes the parade you were asked about, and saves that, also when storage is full. A reload doesn't bring a parade back, and other tabs keep their places. |
 | Looking changes nothing. | A counted result opens with its own parade and picks. | Opening the record, a parade and its replays leaves all that's saved as it was. It shows its name from the list, and keeps it when another tab forgets a parade. |
 | The record fits, and works by keyboard. | | It opens at its top in eight windows, and at every eighth width from 320 to 1280, with a mouse or a touch screen, it doesn't scroll sideways. |
 | A result's replay leads on. | "Its twin" finds a pause of the same parade with the same look and the opposite turn. | The buttons, which don't wrap around. |
@@ -64,7 +70,7 @@ The proofs are about whole degrees, the order of play, what's saved and the resu
 | The result and its replays open at their top. | | In eight windows, from 568 by 230 up, the result's score and headline are in view, and so are a replay's heading and sentence. Escape and "Close" close a replay. |
 | "Band" stays beside "Start over". | | At pause 18, at every eighth width from 320 to 1280, with a mouse or a touch screen, nothing in the masthead overlaps and the page doesn't scroll sideways. Where room is short, the title takes two lines. |
 
-Two conditions are checked at run time: that the pull is measured on a whole parade, and that its margin isn't negative. Both are proved of every complete session, and of the record. Nothing proves that the page never panics. The build checks that its code makes no request and has no link or picture address to send data in (package.stet), though that doesn't cover the style sheets.
+The proofs about the slider's code, and about asking before forgetting, rely on Stet's experimental model of a page. The page checks as it runs that it's measuring a whole parade and that the margin isn't negative, and both are proved of every finished parade and of the record. Nothing proves that the page never stops with some other error. The build checks that its code makes no request and has no link or picture address to send data in (package.stet), though that doesn't cover the style sheets.
 
 ## Choices that the brief left open
 
