@@ -27,3 +27,34 @@ Parades A and B are TICKET.md's. C has seed 7 and the picks 22444555 65737757 18
 - **Should one unreadable result hide the rest?** With a `null` among one result's picks, the two good results beside it vanished too, though README.md keeps a place for a result with bad picks. The next parade moved them to the key `scores.unread`, which "Forget all" leaves behind. I found no way for the page to write such a result itself.
 - **Should "Start over" ask differently at the last replay?** It says "Your picks so far won’t be charted", and the parade is then in the record, counted. Keeping it is a listed choice, but someone who leaves to discard a bad parade is misled.
 - **Is the last level fair on a small phone?** At 568 by 320 an eyeball is 36 pixels wide, so the 3.5% that's tested between neighbors promises only about 1¼ pixels. The gaps are the same in every window, and are still untried on people.
+
+## 2027-01-08, a second review, of ec29ceb
+
+The code hasn't changed, so the bugs and questions above still stand. I looked elsewhere, in the built page in Chromium:
+
+- **The figures.** I finished 200 parades with random seeds, as simulated players with pulls from -300% to 300%. Each result and each record matched a calculation of my own, with all six headlines among them, and nothing ran off a chart. Each parade had 12 left turns, matching twins, and no part of a head twice.
+- **The words,** against the plan that's drawn beside them.
+- **The browser's settings.** I tried dark mode, high contrast, large text, blocked storage, the number pad, and number keys that need Shift.
+- **Interruptions.** I changed the record while another tab was frozen, or held in the browser's Back cache. I froze the tab, turned the phone and switched reduced motion during marches, and played two parades in real time with the band on.
+- **The controls.** I sorted the table by each column, and aimed double taps where "Forget it" comes up under "Forget", and the plan's numbers under "March on".
+
+Nothing broke SPEC.md's own rules. Two tabs that take their last picks within about 5 ms of each other can lose one of the two results. None was lost at 20 ms or more, and one player can't be that quick, so I don't count it.
+
+### Bugs
+
+**3. Picking the spectator that his nose points at can be called "Pushed against it".**
+
+- Input: Play A's first ten picks, and pick 3 at pause 11. He's watching spectator 2, at 16° left. His nose points 10° left, and spectator 3, at 8° left, is the nearest to its line.
+- Right answer: Words and a flag that don't say that the pick went against the nose. It left his gaze for the spectator that the nose points at, which is the mistake that the game is there to teach. README.md calls picking "whoever it pointed at" a pull of 100%, the opposite of leaning against it.
+- What it did: It showed "Pushed against it", and "His nose pointed 10° left, and your pick went against it, 8° right of his gaze." On the plan just below, the pick's line runs alongside the nose's. Picking 1 there, away from both his gaze and the nose's line, gets "Pulled with the nose".
+- How often: Someone who always picks the spectator nearest the nose's line meets this in 194 of 200 parades, about twice in each. Seed 5 with the picks 44521215 25326177 92188373 gets "Led by the nose" at 99%, while its chart and table count pauses 11, 20 and 24 as "Pushed against it". The percentage is right.
+
+**4. In a dark high-contrast theme, the chart's line all but disappears, and the flags do.**
+
+- Input: Use forced colors with a dark scheme, as Windows' contrast themes do. I emulated `forced-colors: active` and `prefers-color-scheme: dark`. Play A, and look at a replay, the result and the record.
+- Right answer: A chart that can be read, since it's what SPEC.md's game ends with. README.md also says that each pick's flag is shown beside its outcome.
+- What it did: The pull's line, the record's margins and both charts' axis titles were dark purple on black, at a contrast of about 1.4 to 1. The result's margin could hardly be seen, and its key showed the pull's line as white. The flags were gone from the masthead and from beside the outcome, and so were the colored dots in the chart's key. The street and the figures could still be read. Ordinary dark mode is fine.
+
+### For the owner to decide
+
+- **Should a phone's layout hold with large text?** With the browser's text at 24 pixels in place of 16, at 360 by 640, a pick scrolls his eyes off the top, so the slider turns a face that's out of view until you scroll back. At 32 pixels, the result and the record also scroll sideways, and at 320 by 480 he pauses with both pupils out of view. README.md's promises about fitting don't mention the size of text.
