@@ -12,6 +12,12 @@ Click or tap a spectator, or press their number, and press Enter to march on. Af
 
 The page is HTML and SVG, written in Stet. Stet's pages are experimental, and this one has only been tried in Chromium.
 
+## Each pick's flag
+
+A right pick is "Spot on". A miss is "Pulled with the nose" when it's on the same side of his gaze as the nose's line, however far it goes, and otherwise "Pushed against it". So picking the spectator nearest the nose's line is never "Pushed against it".
+
+A flag doesn't always show which way its pick moved the percentage. That goes by which way his head is turned from straight ahead, so when he looks further out than his nose points, a pick toward the nose lowers it.
+
 ## Turning his head
 
 After a pick, the slider turns his head up to 45° to the left and to the right, in whole degrees, by mouse, touch or keyboard. It starts at the pause's own turn. The street and the plan follow it, and the turn is shown beside it, as in "40° left", which is also what a screen reader hears.
@@ -53,6 +59,7 @@ Below, a *look* is whom he's watching in a given crowd. A pause's *twin* has the
 | Left and right turns come equally often. | A finished session has 12 answers to left turns, and 12 to right turns. | The head is drawn turned that way. |
 | Each head is new. | A head stays for four pauses, and no other head in the parade is dealt its kind of sockets, pupils or nose. | The kinds look different: at each of the eight turns, no two share more than three quarters of their area. For noses, that compares the lit part. |
 | A pick counts once. | A pick is taken just when he's waiting for one and someone stands there. Each pause gets one answer, and none is skipped. | The controls. |
+| A flag says where the pick went. | Every possible pick gets the flag that's described above. Picking the spectator nearest the nose's line, or either of two that are as near, is never "Pushed against it". | Showing it in the masthead, beside the outcome, and in the chart, the table and the replays, also of a remembered parade. The sentence that goes with it. |
 | The chart measures the pull. | The percentage is the sum of each miss times its turn, over the sum of the turns' squares, to the nearest percent. You're judged to lean with the nose, or against it, just when the pull is beyond the margin on that side. A lean with the nose counts as strong from 30%, however few you found. | That a strong lean is called "Led by the nose", a weaker one "A gentle tug", and one against the nose "Contrary by nature". Showing the figures, the chart, the gallery and the table. |
 | "Nose-proof" has to be earned. | You get it just when your pull is within the margin, the two add up to 20 or less, and you found at least 12 of the 24. If the pull is within the margin but the sum is over 20, it's "Too scattered to call". If you only found too few, it's "Not the nose’s fault". This goes by the rounded figures that you read, and ignores the pull's sign. | Showing the headline, and the sentence that goes with it. |
 | It doesn't blame the nose unfairly. | Each look comes as often with the head turned left as right. If you always give the same look the same answer, however wrong, you get 0%, give or take 0, and your headline is "Nose-proof", or "Not the nose’s fault" if you found fewer than 12. | The page shows that percentage and headline. |

@@ -148,7 +148,15 @@ pub fn face_in(tab: BrowserTab, picture: Str) -> Text {
 }
 
 // What the player noted down in one round. Spectators go by their numbers, and the rest is degrees.
-pub data Note { watched: Int, picked: Int, turn: Int, miss: Int, explanation: Text, face: Text }
+pub data Note {
+  watched: Int,
+  picked: Int,
+  gaze: Int,
+  turn: Int,
+  miss: Int,
+  explanation: Text,
+  face: Text,
+}
 
 // Plays through to the chart. `slip` is given the side that the nose is on, as -1 or 1, and says
 // how many places to the right of the watched spectator to pick, as far as the crowd goes.
@@ -165,6 +173,7 @@ pub fn play_parade(tab: BrowserTab, slip: fn(Int) -> Int) -> List<Note> {
     notes.push(Note {
       watched,
       picked,
+      gaze: (watched - 1) * gap - 24,
       turn: nose_bearing(tab),
       miss: (picked - watched) * gap,
       explanation: tab.texts(css(".news p"))[0],

@@ -64,9 +64,10 @@ test "the words under a miss agree with the pictures" {
     side = if nose_offset(tab) < 0.0 { "left" } else { "right" }
     expect (nose_bearing(tab) < 0) == (side == "left")
     miss = if number == 5 { "24° left" } else { "12° right" }
-    way = if miss.ends_with(side) { "with" } else { "against" }
+    nose_side = if nose_bearing(tab) < 12 * (number - 3) { "left" } else { "right" }
+    way = if miss.ends_with(nose_side) { "toward" } else { "away from" }
     nose = "His nose pointed {nose_bearing(tab).abs()}° {side}"
-    expect tab.is_visible("{nose}, and your pick went {way} it, {miss} of his gaze.")
+    expect tab.is_visible("{nose}. Your pick went {way} it, {miss} of his gaze.")
     march_on(tab)
   }
 }

@@ -45,9 +45,9 @@ test "the result measures a player who leans with the nose, or against it" {
   )
   expect tab.is_visible("You found {notes.count(note => note.miss == 0)} of 24")
   expect tab.texts(css(".key-dot")) == [
-    "Pulled with the nose: {notes.count(note => note.miss * note.turn > 0)}",
+    "Pulled with the nose: {notes.count(note => note.miss * (note.turn - note.gaze) > 0)}",
     "Spot on: {notes.count(note => note.miss == 0)}",
-    "Pushed against it: {notes.count(note => note.miss * note.turn < 0)}",
+    "Pushed against it: {notes.count(note => note.miss * (note.turn - note.gaze) < 0)}",
   ]
 }
 
@@ -92,7 +92,7 @@ fn sided(degrees: Int) -> Text {
 
 fn result_of(note: Note) -> Text {
   if note.miss == 0 { return "Spot on" }
-  if note.miss * note.turn > 0 { "Pulled with the nose" } else { "Pushed against it" }
+  if note.miss * (note.turn - note.gaze) > 0 { "Pulled with the nose" } else { "Pushed against it" }
 }
 
 test "the gallery and the table go back over each head and each pause" {

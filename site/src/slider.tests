@@ -59,8 +59,7 @@ test "a mouse or a finger drags him to 45° left, and the words still tell of th
   expect reading(tab) == "45° left"
   expect_pose(tab, -45, 2)
   expect tab.texts(css(".news > *")) == news and tab.bounding_box(css(".seen")) == marker
-  expect news[2]
-    == "His nose pointed 10° right, and your pick went against it, 12° left of his gaze."
+  expect news[2] == "His nose pointed 10° right. Your pick went away from it, 12° left of his gaze."
 }
 
 test "the arrows turn him a degree at a time, and no further than 45°" {

@@ -20,7 +20,7 @@ pub table Lean | title: Str {
   away         | "Pushed against it"
 }
 
-// Whether a pick missed on the side that the head was turned to, or on the other.
+// Whether a pick missed on the side of his gaze that the nose's line is on, or on the other.
 pub fn lean(answer: Answer) -> Lean {
   // Left to right, his gaze is between the pick and the nose's line just when it pushed away.
   spec picked = answer.pause.level.bearing(answer.picked)
@@ -31,7 +31,7 @@ pub fn lean(answer: Answer) -> Lean {
   claim (result == :toward) == (gaze < min(picked, nose) or max(picked, nose) < gaze)
 
   if answer.is_right() { return :exact }
-  if (miss(answer) > 0) == (answer.pause.turn > 0) { :toward } else { :away }
+  if (miss(answer) > 0) == (answer.pause.turn > answer.pause.gaze()) { :toward } else { :away }
 }
 
 // Whoever picks the spectator nearest the nose's line, or either of two that are as near, is never
@@ -46,10 +46,9 @@ pub proof fn following_the_nose_is_never_pushing(answer: Answer) {
   claim if is_nearest { lean(answer).title != "Pushed against it" }
 }
 
-// What one answer adds to the pull.
+// What one answer adds to the pull. This goes by which way the head is turned from straight ahead,
+// so its sign needn't agree with `lean`.
 pub fn drag(answer: Answer) -> Int {
-  claim (result > 0) == (lean(answer) == :toward)
-  claim (result < 0) == (lean(answer) == :away)
   claim result
     == answer.pause.turn * (answer.picked - answer.pause.watched) * answer.pause.level.least_gap
   claim -1200 <= result <= 1200

@@ -24,8 +24,8 @@ pub fn explanation(answer: Answer) -> Text {
   miss = angle(pull.miss(answer))
   match pull.lean(answer) {
     :exact => "{nose}, and it didn’t fool you."
-    :toward => "{nose}, and your pick went with it, {miss} of his gaze."
-    :away => "{nose}, and your pick went against it, {miss} of his gaze."
+    :toward => "{nose}. Your pick went toward it, {miss} of his gaze."
+    :away => "{nose}. Your pick went away from it, {miss} of his gaze."
   }
 }
 
