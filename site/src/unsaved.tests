@@ -1,0 +1,106 @@
+// What becomes of a parade that's finished while storage is full.
+import json
+import test_tabs { BrowserTab, css }
+import ./player { finish, open_still_tab, open_with, play_on, skip_into }
+import ./record { row_a, row_b, row_c, rows, verdict }
+import ./rules/samples { a, b, c }
+
+with test_tabs
+
+fn names(tab: BrowserTab) -> List<Text> { tab.texts(css(".record tbody tr > :first-child")) }
+
+// A tab that has finished C while storage was full, after A and B. There's room again now.
+fn open_with_c_unsaved() -> BrowserTab {
+  tab = open_with([b, a])
+  skip_into(tab, c, 23)
+  tab.set_storage_full(true)
+  play_on(tab, c, 23)
+  tab.set_storage_full(false)
+  tab
+}
+
+// Goes from a result to the next one with no reload, and always picks the same number.
+fn play_another(tab: BrowserTab) -> Text {
+  for button in ["Another parade", "Start the parade"] { tab.click(button) }
+  for _ in 0..24 {
+    tab.press("1")
+    tab.press("enter")
+  }
+
+  found = tab.texts(css(".summary .eyebrow"))[0].replace("You found ", "")
+  "{found} | 0%, give or take 0 | {tab.texts(css(".summary h2"))[0]}"
+}
+
+test "a parade that didn't fit says so, in its result and its row, and the others don't" {
+  set_time_limit(120s)
+  tab = open_with_c_unsaved()
+  expect tab.is_visible("Not saved")
+  tab.click("Your record")
+  expect names(tab) == ["Parade 3 Not saved", "Parade 2", "Parade 1"]
+  tab.click("Open Parade 3")
+  expect tab.is_visible("Not saved")
+  for button in ["Back", "Open Parade 2"] { tab.click(button) }
+  expect not tab.is_visible("Not saved")
+}
+
+test "after another tab's Forget all, a tab lists just its unsaved parade, and then saves it" {
+  set_time_limit(120s)
+  (tab, second) = (open_with_c_unsaved(), open_still_tab())
+  for button in ["Your record", "Forget all", "Forget them"] { second.click(button) }
+  tab.click("Your record")
+  expect rows(tab) == [row_c] and names(tab) == ["Parade 1 Not saved"]
+  tab.click("Back")
+  new_row = play_another(tab)
+  expect not tab.is_visible("Not saved")
+  tab.click("Your record")
+  for _ in 0..2 {
+    for one in [tab, second] {
+      expect rows(one) == [new_row, row_c] and names(one) == ["Parade 2", "Parade 1"]
+      one.reload()
+      one.click("Your record")
+    }
+  }
+}
+
+test "after another tab forgets one parade, a tab with an unsaved one goes on saving" {
+  set_time_limit(120s)
+  (tab, second) = (open_with_c_unsaved(), open_still_tab())
+  for button in ["Your record", "Forget Parade 1", "Forget it"] { second.click(button) }
+  tab.click("Your record")
+  expect rows(tab) == [row_c, row_b]
+  expect verdict(tab).starts_with("Over 2 parades, you found 28 of 48 |")
+  expect tab.texts(css(".figure > *")) == ["10%", "nose pull, give or take 10"]
+  tab.click("Back")
+  new_row = play_another(tab)
+  tab.reload()
+  tab.click("Your record")
+  expect rows(tab) == [new_row, row_c, row_b]
+}
+
+test "a parade that there's room for is saved, even if an earlier one still doesn't fit beside it" {
+  set_time_limit(120s)
+  tab = open_with_c_unsaved()
+
+  // Chromium has room for 5 Mi characters, and a result takes 80 to 100.
+  used = "scores".size + json.encode([b, a]).size + "filler".size
+  tab.store(:local, "filler", "x".repeat((5 << 20) - used - 120))
+  new_row = play_another(tab)
+  expect not tab.is_visible("Not saved")
+  tab.click("Your record")
+  expect rows(tab) == [row_c, new_row, row_b, row_a] and names(tab)[0] == "Parade 4 Not saved"
+  tab.reload()
+  tab.click("Your record")
+  expect rows(tab) == [new_row, row_b, row_a]
+}
+
+test "an unsaved parade that a duplicate of its tab saves, and then forgets, doesn't come back" {
+  set_time_limit(120s)
+  (tab, duplicate) = (open_with_c_unsaved(), open_still_tab())
+  finish(duplicate, c)
+  tab.click("Your record")
+  expect names(tab) == ["Parade 3", "Parade 2", "Parade 1"]
+  for button in ["Your record", "Forget Parade 3", "Forget it"] { duplicate.click(button) }
+  expect rows(tab) == [row_b, row_a]
+  for button in ["Forget Parade 1", "Forget it"] { tab.click(button) }
+  expect rows(tab) == [row_b] and rows(duplicate) == [row_b]
+}
