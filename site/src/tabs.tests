@@ -1,0 +1,113 @@
+// Two tabs finish, forget and reload at random as storage fills and empties, against a plain model.
+import random { Rng }
+import test_tabs { BrowserTab, css, open_tab }
+import ./player { wait_for_pause }
+import ./record { rows }
+
+with test_tabs
+
+type Step = finish | forget | forget_all | reload | fill_or_empty
+
+const steps: List<Step> = List.filled(6, Step.finish)
+  + List.filled(3, Step.fill_or_empty)
+  + [:forget, :forget, :forget_all, :reload]
+
+// A parade is known by its row in the list. Every list has the latest first.
+data Model { saved: List<Text> = [], unsaved: List<List<Text>> = [[], []], is_full: Bool = false }
+
+fn six_of(parades: [Text]) -> List<Text> { parades[..min(parades.size, 6)] }
+
+fn Model.listed(self, tab: Int) -> List<Text> { six_of(@unsaved[tab] + @saved) }
+
+fn Model.save(edit self, tab: Int) {
+  if @is_full { return }
+  @saved = @listed(tab)
+  @unsaved[tab].clear()
+}
+
+fn Model.finish(edit self, tab: Int, row: Text) {
+  @unsaved[tab] = six_of([row] + @unsaved[tab])
+  @save(tab)
+}
+
+// While it's full, a test's storage lets a key be removed, and refuses even a shorter list.
+fn Model.forget(edit self, tab: Int, index: Int) {
+  if index < @unsaved[tab].size {
+    _ = @unsaved[tab].remove(index)
+  } else if not @is_full or @saved.size == 1 {
+    _ = @saved.remove(index - @unsaved[tab].size)
+  }
+
+  @save(tab)
+}
+
+// Plays a whole parade with no reload, and returns the row that its result should have.
+fn play(tab: BrowserTab, edit rng: Rng) -> Text {
+  if tab.is_visible("Another parade") { tab.click("Another parade") }
+  tab.click("Start the parade")
+  for _ in 0..24 {
+    wait_for_pause(tab)
+    tab.press("{rng.below(5) + 1}")
+    tab.press("enter")
+  }
+
+  [found, headline, percent, margin] =
+    tab.texts(css(".summary :is(.eyebrow, h2), .figure > *")) else panic("no result")
+  pull = percent + margin.replace("nose pull", "")
+  "{found.replace("You found ", "")} | {pull} | {headline}"
+}
+
+fn on_the_record(tab: BrowserTab, buttons: [Str]) {
+  tab.click("Your record")
+  for button in buttons { tab.click(button) }
+  tab.click("Back")
+}
+
+fn expect_list(tab: BrowserTab, listed: [Text], unsaved: Int) {
+  expect tab.is_visible("Your record") == not listed.is_empty()
+  if listed.is_empty() { return }
+  tab.click("Your record")
+  expect rows(tab) == listed
+  expect tab.texts(css("tbody tr")).map(row => row.contains("Not saved"))
+    == List.filled_by(listed.size, i => i < unsaved)
+
+  tab.click("Back")
+}
+
+test "each tab lists what's saved, under its own unsaved parades, and saves those when it can" {
+  set_time_limit(120s)
+  var rng = random.new(each(1..=4)), model = Model {}
+  tabs = [open_tab("/"), open_tab("/")]
+  for tab in tabs { tab.set_frame_rate(1) }
+  for _ in 0..30 {
+    which = rng.below(2)
+    (tab, count) = (tabs[which], model.listed(which).size)
+    match steps[rng.below(steps.size)] {
+      :finish => {
+        model.finish(which, play(tab, edit rng))
+        expect tab.is_visible("Not saved") == model.is_full
+      }
+      :forget if count > 0 => {
+        index = rng.below(count)
+        on_the_record(tab, ["Forget Parade {count - index}", "Forget it"])
+        model.forget(which, index)
+      }
+      :forget_all if count > 0 => {
+        on_the_record(tab, ["Forget all", "Forget them"])
+        model.saved.clear()
+        model.unsaved[which].clear()
+      }
+      :reload => {
+        tab.reload()
+        model.unsaved[which].clear()
+      }
+      :fill_or_empty => {
+        model.is_full = not model.is_full
+        for one in tabs { one.set_storage_full(model.is_full) }
+      }
+      else => continue
+    }
+
+    for i, one in tabs { expect_list(one, model.listed(i), model.unsaved[i].size) }
+  }
+}
