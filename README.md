@@ -35,6 +35,7 @@ One parade is a rough measure, so "Your record" adds up the last six. Its button
 - The pull, the margin and the headline are worked out as for one parade, over all the picks. Halves round away from zero, and twins always come from the same parade. So if within each parade you give the same look the same answer, your record says 0%, give or take 0.
 - A result from before there was a record, or one whose saved picks don't make a whole parade, keeps its place among the six but isn't counted.
 - "Open" shows a parade's result again, with its name from the list above its score. It keeps that name while it's open. Looking changes nothing that's saved, and a reload returns to your welcome screen or your own result.
+- A tab lists what's saved now, with its own unsaved parades as the latest, and six at most. A parade is unsaved if storage was full when it was finished, and then its result and its row say "Not saved". If there's room, it's saved when that tab next finishes or forgets a parade.
 - "Forget" and "Forget all" ask first. A reload never brings a parade back, and no tab loses its place.
 
 ## The rules that it keeps
@@ -42,7 +43,7 @@ One parade is a rough measure, so "Your record" adds up the last six. Its button
 The proofs cover how a parade is dealt, the order of play, the sums behind a result, and the rules for what to save. Three things that many rules depend on are only tested:
 
 - **What you see and press.** That's the geometry, the controls, and that the page draws what the proved rules give it.
-- **The saving itself.** That's writing to the browser's storage at the right time, reading it back, and sharing it between tabs. It can fail without a warning once storage has been full, as REVIEWS.md describes.
+- **The saving itself.** That's writing to the browser's storage at the right time, reading it back, and sharing it between tabs.
 - **The size of the margin,** which is the "give or take". The proofs about the verdict take the margin as given, so a wrong one could give a wrong headline. In tests, the margin matches a second calculation for one to six parades. It also covers a simulated player's average pull about 95% of the time, for 18 kinds of player over one parade, and for one kind over two and over six.
 
 Below, a *look* is whom he's watching in a given crowd. A pause's *twin* has the same look, with his head turned just as far the other way.
@@ -65,6 +66,7 @@ Below, a *look* is whom he's watching in a given crowd. A pause's *twin* has the
 | It doesn't blame the nose unfairly. | Each look comes as often with the head turned left as right. If you always give the same look the same answer, however wrong, you get 0%, give or take 0, and your headline is "Nose-proof", or "Not the nose’s fault" if you found fewer than 12. | The page shows that percentage and headline. |
 | A reload keeps your place. | A saved place opens with the same parade, picks and pause, at the same step, except that a march opens at its end. Opening one never makes up a pick. | The page saves your place at each step, and opens it as it loads. Each tab has its own. If storage is damaged or full, the game still plays, but a reload may lose your place. |
 | Your last six results are remembered. | Adding a new parade's result to a list puts it first, and keeps just the five before it, in order. A parade that's already listed keeps its first result, and isn't listed again. | A parade is added at its last pick, and tabs share the list. |
+| A parade that you finish while there's room outlasts a reload, and a forgotten one never comes back. | | Two tabs finish, forget and reload at random while storage fills and empties, and after each step both list what a plain model does, with "Not saved" on just the unsaved rows. A parade is saved when there's room for it alone. |
 | The record's verdict comes from just the counted parades on its list. | The list has at most six parades, each once, whatever was saved. One counts just when it has 24 picks that could have been played, as every parade that you finish has. The number found and the pull are summed over all the picks of those that count, and the pull goes to the nearest percent, with halves away from zero. Neither their order nor an uncounted result changes any figure. The verdict follows the rules above, with half of all the picks in place of 12. | Showing the verdict, the chart and the list. |
 | A record of one parade is that parade. | If just one parade counts, the record has all of that parade's own figures, from which the headline comes. | The page shows the same figures, headline and sentence. |
 | The record doesn't blame the nose unfairly. | If within each parade you give the same look the same answer, the record is 0%, give or take 0, even if your answers change between parades. | The page shows that. |
@@ -95,7 +97,9 @@ The proofs about the slider's code, and about asking before forgetting, rely on 
 - An opened parade has no "Your record" button, since its "Back" goes there. It stays open if another tab forgets it.
 - "Previous" and "Next" go in the order of the pauses, however the table is sorted.
 - The 24 pixels are between the middles of the plan's nearest two numbers, at any level. So on most phones the five take taps, and the seven and the nine don't.
-- If storage is full, a new parade is in that tab's record until a reload. If the browser won't even save a shorter list, "Forget" says so and leaves the parade listed. "Forget all" needs no room.
+- An unsaved parade is in its own tab's record until a reload. After that its result still shows, but isn't listed or marked. Another tab's "Forget all" doesn't reach it.
+- If there's room for only some of a tab's unsaved parades, the latest are saved. The rest stay at the top of its list.
+- If the browser won't even save a shorter list, "Forget" says so and leaves the parade listed. "Forget all" needs no room.
 - Nothing is kept of a forgotten parade, so if a duplicate of its tab goes on to finish it, that's a new result.
 - The cork and the tomato count as different noses. At a 25° turn they share 77% of their outline, and the cork's flat end and nostrils tell them apart.
 

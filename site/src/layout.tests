@@ -1,7 +1,7 @@
 // Measures where things are, in windows of many sizes.
 import json
 import test_tabs { BrowserTab, css, open_blank_tab }
-import ./player { finish, open_still_parade, open_with, play_to, skip_to, slider }
+import ./player { finish, open_still_parade, open_with, play_to, skip_into, skip_to, slider }
 import ./rules/bookmark { Bookmark }
 import ./rules/samples { a, b, c, d, played }
 import ./rules/scores { Score }
@@ -148,6 +148,28 @@ test "from 320 pixels up, the record never scrolls sideways, and nor does its li
     buttons = tab.bounding_boxes(css(".record button"))
     expect buttons.all(box => box.x >= 0.0 and box.x + box.width <= F64(width))
   }
+}
+
+test "Not saved leaves the result's headline in view, and nothing scrolls sideways" {
+  set_time_limit(120s)
+  (width, height) = each(windows)
+  tab = open_with(full_record)
+  tab.resize(width, height)
+  skip_into(tab, played(1, "1".repeat(24)), 23)
+  tab.set_storage_full(true)
+  for key in ["1", "enter"] { tab.press(key) }
+  for is_opened in [false, true] {
+    if is_opened {
+      for button in ["Your record", "Open Parade 6"] { tab.click(button) }
+    }
+
+    boxes = tab.bounding_boxes(css(".summary :is(.badge, .eyebrow, h2)"))
+    expect boxes.size == 3 and boxes.all(box => box.y >= 0.0 and box.y + box.height <= F64(height))
+  }
+
+  tab.click("Back")
+  expect tab.is_visible("Not saved")
+  expect not tab.overflows_horizontally(css("html, .record, .record :has(> table), .record td"))
 }
 
 test "at 360 wide the result is under 3,500 long, and no phone cuts off a fact about a pause" {

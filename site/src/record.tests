@@ -266,7 +266,7 @@ test "a tab that couldn't save doesn't bring back what another tab has forgotten
   play_on(tab, c, 23)
   tab.set_storage_full(false)
   for button in ["Your record", "Forget Parade 1", "Forget it"] { second.click(button) }
-  for button in ["Your record", "Forget Parade 3", "Forget it"] { tab.click(button) }
+  for button in ["Your record", "Forget Parade 2", "Forget it"] { tab.click(button) }
   second.reload()
   second.click("Your record")
   expect rows(second) == [row_b]

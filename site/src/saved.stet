@@ -12,36 +12,34 @@ const scores_key = "scores"
 live place =
   storage.slot("parade", Bookmark { seed: 0, picks: [] }, area: :session, shows_notice: false)
 
-live results = storage.slot(scores_key, List<Score>(), shows_notice: false)
+// This is only read. After a save of its own that failed, a slot stops following the storage.
+live results = storage.slot(scores_key, List<Score>(), on.outside_change: count_as_saved(stored()))
 
 // The results that this tab couldn't save, with the latest first.
 var unsaved = List<Score>()
 
-pub live record = Record(@results.value)
+pub live record = Record(@unsaved + @results.value)
 pub live combined = @record.combined()
+pub live unsaved_seeds = @unsaved.map(score => score.seed)
 
 pub fn last_place() -> Session? { @place.found.map(found => found.open()) }
 pub fn keep_place(session: Session) { @place.set(Bookmark.at(session)) }
 
 pub fn add_score(score: Score) {
-  @results.change(it => scores.remember(edit it, score))
-  if @results.has_failed { @unsaved.insert(0, score) } else { @unsaved.clear() }
+  scores.remember(edit @unsaved, score)
+  save_what_fits()
 }
 
-// A slot shows a change even if it couldn't be saved, and a reload would then bring the parade
-// back. So this goes to the storage itself. If that refuses, it changes nothing and returns false.
+// If the storage refuses the shorter list, this changes nothing and returns false.
 pub fn forget(seed: Int) -> Bool {
-  var stored = json.try_decode<List<Score>>(Storage.get(:local, scores_key) else "") else []
-  if stored.any(score => score.seed == seed) {
-    scores.forget(edit stored, seed)
-    text = if stored.is_empty() { none } else { json.encode(stored) }
-    if not Storage.set(:local, scores_key, text) { return false }
+  var kept = stored()
+  if kept.any(score => score.seed == seed) {
+    scores.forget(edit kept, seed)
+    if not store(kept) { return false }
   }
 
-  // The slot follows the storage, unless it's holding parades that didn't fit. They may fit now.
   scores.forget(edit @unsaved, seed)
-  if @results.has_failed { @results.set(Record(@unsaved + stored).listed) }
-  if not @results.has_failed { @unsaved.clear() }
+  save_what_fits()
   true
 }
 
@@ -49,5 +47,36 @@ pub fn forget(seed: Int) -> Bool {
 pub fn forget_all() {
   _ = Storage.set(:local, scores_key, none)
   @unsaved.clear()
-  if @results.has_failed { @results.set([]) }
+}
+
+// The latest goes first, so that a parade with room for itself isn't held up by earlier ones.
+fn save_what_fits() {
+  kept = stored()
+  count_as_saved(kept)
+  for count in reverse 1..=@unsaved.size {
+    listed = Record(@unsaved[..count] + copy kept).listed
+    if store(listed) { return count_as_saved(listed) }
+  }
+}
+
+// A duplicate of this tab may have saved one of its parades, and may go on to forget it.
+fn count_as_saved(kept: [Score]) {
+  for score in kept { scores.forget(edit @unsaved, score.seed) }
+}
+
+// What's saved at this moment, which the slot may not have heard of yet.
+fn stored() -> List<Score> {
+  json.try_decode<List<Score>>(Storage.get(:local, scores_key) else "") else []
+}
+
+// Text that can't be read is set aside, if there's room left for it.
+fn store(kept: [Score]) -> Bool {
+  replaced = Storage.get(:local, scores_key)
+  text = if kept.is_empty() { none } else { json.encode(kept) }
+  if not Storage.set(:local, scores_key, text) { return false }
+  if replaced is some(unread) and json.try_decode<List<Score>>(unread) is none {
+    _ = Storage.set(:local, "{scores_key}.unread", unread)
+  }
+
+  true
 }

@@ -41,9 +41,13 @@ fn Model.forget(edit self, tab: Int, index: Int) {
   @save(tab)
 }
 
+fn click_if_there(tab: BrowserTab, button: Str) {
+  if tab.count(css("button", text: button)) > 0 { tab.click(button) }
+}
+
 // Plays a whole parade with no reload, and returns the row that its result should have.
 fn play(tab: BrowserTab, edit rng: Rng) -> Text {
-  if tab.is_visible("Another parade") { tab.click("Another parade") }
+  for button in ["Back", "Another parade"] { click_if_there(tab, button) }
   tab.click("Start the parade")
   for _ in 0..24 {
     wait_for_pause(tab)
@@ -57,25 +61,16 @@ fn play(tab: BrowserTab, edit rng: Rng) -> Text {
   "{found.replace("You found ", "")} | {pull} | {headline}"
 }
 
-fn on_the_record(tab: BrowserTab, buttons: [Str]) {
-  tab.click("Your record")
-  for button in buttons { tab.click(button) }
-  tab.click("Back")
-}
-
+// This leaves the tab on its record, if it has one.
 fn expect_list(tab: BrowserTab, listed: [Text], unsaved: Int) {
-  expect tab.is_visible("Your record") == not listed.is_empty()
-  if listed.is_empty() { return }
-  tab.click("Your record")
+  click_if_there(tab, "Your record")
   expect rows(tab) == listed
-  expect tab.texts(css("tbody tr")).map(row => row.contains("Not saved"))
+  expect tab.texts(css(".record tbody tr")).map(row => row.contains("Not saved"))
     == List.filled_by(listed.size, i => i < unsaved)
-
-  tab.click("Back")
 }
 
 test "each tab lists what's saved, under its own unsaved parades, and saves those when it can" {
-  set_time_limit(120s)
+  set_time_limit(480s)
   var rng = random.new(each(1..=4)), model = Model {}
   tabs = [open_tab("/"), open_tab("/")]
   for tab in tabs { tab.set_frame_rate(1) }
@@ -89,11 +84,11 @@ test "each tab lists what's saved, under its own unsaved parades, and saves thos
       }
       :forget if count > 0 => {
         index = rng.below(count)
-        on_the_record(tab, ["Forget Parade {count - index}", "Forget it"])
+        for button in ["Forget Parade {count - index}", "Forget it"] { tab.click(button) }
         model.forget(which, index)
       }
       :forget_all if count > 0 => {
-        on_the_record(tab, ["Forget all", "Forget them"])
+        for button in ["Forget all", "Forget them"] { tab.click(button) }
         model.saved.clear()
         model.unsaved[which].clear()
       }

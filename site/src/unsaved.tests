@@ -1,7 +1,6 @@
 // What becomes of a parade that's finished while storage is full.
-import json
 import test_tabs { BrowserTab, css }
-import ./player { finish, open_still_tab, open_with, play_on, skip_into }
+import ./player { all_saved, finish, open_still_tab, open_with, play_on, skip_into }
 import ./record { row_a, row_b, row_c, rows, verdict }
 import ./rules/samples { a, b, c }
 
@@ -81,9 +80,9 @@ test "a parade that there's room for is saved, even if an earlier one still does
   set_time_limit(120s)
   tab = open_with_c_unsaved()
 
-  // Chromium has room for 5 Mi characters, and a result takes 80 to 100.
-  used = "scores".size + json.encode([b, a]).size + "filler".size
-  tab.store(:local, "filler", "x".repeat((5 << 20) - used - 120))
+  // A test's two areas share 5 Mi characters. This leaves room for one result of 80 to 100.
+  used = all_saved(tab).sum(text => text?.size else 0)
+  tab.store(:local, "filler", "x".repeat((5 << 20) - used - 160))
   new_row = play_another(tab)
   expect not tab.is_visible("Not saved")
   tab.click("Your record")
@@ -96,10 +95,19 @@ test "a parade that there's room for is saved, even if an earlier one still does
 test "an unsaved parade that a duplicate of its tab saves, and then forgets, doesn't come back" {
   set_time_limit(120s)
   (tab, duplicate) = (open_with_c_unsaved(), open_still_tab())
+  is_playing = each(false, true)
+  if is_playing {
+    for button in ["Another parade", "Start the parade"] { tab.click(button) }
+  }
+
   finish(duplicate, c)
-  tab.click("Your record")
-  expect names(tab) == ["Parade 3", "Parade 2", "Parade 1"]
+  expect not tab.is_visible("Not saved")
   for button in ["Your record", "Forget Parade 3", "Forget it"] { duplicate.click(button) }
+  if is_playing {
+    for button in ["Start over", "Leave this parade"] { tab.click(button) }
+  }
+
+  tab.click("Your record")
   expect rows(tab) == [row_b, row_a]
   for button in ["Forget Parade 1", "Forget it"] { tab.click(button) }
   expect rows(tab) == [row_b] and rows(duplicate) == [row_b]

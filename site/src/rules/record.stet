@@ -18,7 +18,7 @@ pub type Record { pub readonly listed: List<Score> }
 // Anything may have been saved, so this adds the results again by the ordinary rules.
 pub fn Record.new(saved: [Score]) -> Record {
   claim every score in result.listed { saved.has(score) }
-  claim if saved.size <= 6 and is_listed_once_each(saved) { result.listed == saved }
+  claim if is_listed_once_each(saved) { result.listed == saved[..min(saved.size, 6)] }
 
   var listed = List<Score>()
   for score in reverse saved { remember(edit listed, score) }

@@ -41,9 +41,17 @@ pub view RecordList(record: Record) {
 
   <data_table.Table table={@table} label="Parade by parade">
     view cell(entry, field) {
-      if field == "actions" { <Actions entry={entry}/> } else { "{@table.cell_text(entry, field)}" }
+      match field {
+        "actions" => <Actions entry={entry}/>
+        "title" => <span>"{entry.title} " <NotSaved seed={entry.score.seed}/></span>
+        else => "{@table.cell_text(entry, field)}"
+      }
     }
   </data_table.Table>
+}
+
+pub view NotSaved(seed: Int) {
+  if saved.unsaved_seeds.has(seed) { <span class="badge warning">"Not saved"</span> }
 }
 
 view Actions(entry: Entry) {

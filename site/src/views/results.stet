@@ -9,6 +9,7 @@ import ./chart { Chart }
 import ./gallery { Gallery }
 import ./logbook { Logbook }
 import ./record { RecordButton }
+import ./record_list { NotSaved }
 import ./verdict
 import ./words
 
@@ -32,7 +33,10 @@ view Results(name: Str? = none, session: Session, children: view()) {
     <section class="summary" aria-label="Your result">
       <div>
         if name is some(shown) { <p class="name">{shown}</p> }
-        <p class="eyebrow">"You found {session.score()} of {pause_count}"</p>
+        <div class="row">
+          <p class="eyebrow">"You found {session.score()} of {pause_count}"</p>
+          <NotSaved seed={session.seed}/>
+        </div>
       </div>
       <h2 tabindex="-1" autofocus>{words.headline(@fit.verdict())}</h2>
       <verdict.Figures fit={@fit}/>
