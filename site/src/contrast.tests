@@ -116,3 +116,42 @@ test "the record's titles, line and margin bars stand out, and its key has both 
   expect if is_forced { strength >= 4.5 } else { line == nose }
   expect key_colors(tab, "contrast-record") == [ink, line]
 }
+
+fn is_near(first: Color, second: Color) -> Bool {
+  (first.0 - second.0).abs() + (first.1 - second.1).abs() + (first.2 - second.2).abs() <= 24
+}
+
+// The faintest that the page's own colors get is a contrast of 1.8, for a flag that's still to
+// come.
+fn expect_readable(tab: BrowserTab, picture: Str, within: Str) {
+  tab.screenshot(picture)
+  if tab.count(css("{within} i")) > 0 {
+    for flag in tab.bounding_boxes(css("{within} i")) { expect mark_in(picture, flag).1 >= 1.8 }
+  }
+
+  figure = "{within} figure"
+  for words in tab.bounding_boxes(css("{figure} :is(text:not(.question), figcaption span)")) {
+    expect mark_in(picture, words).1 >= 4.5
+  }
+
+  // Each entry in the key has a mark, in a color of its own that the drawing has too.
+  drawn = colors_in(picture, tab.bounding_box(css("{figure} svg")))
+  marks = tab.bounding_boxes(css("{figure} figcaption span")).map(entry => key_mark(picture, entry))
+  for (color, strength) in marks {
+    expect strength >= 1.8 and marks.count(other => is_near(other.0, color)) == 1
+    expect drawn.any(other => is_near(other, color))
+  }
+}
+
+type Screen = welcome | replay | result | flashback | record
+
+test "on every screen with a key, each flag, each word in the figure and each mark can be read" {
+  browser_only()
+  set_time_limit(120s)
+  screen = each(Screen.all)
+  tab = open_with([b])
+  if screen == :replay { play_to(tab, a, 13) } else if screen != :welcome { finish(tab, a) }
+  if screen == :flashback { tab.click("Replay 1") }
+  if screen == :record { tab.click("Your record") }
+  expect_readable(tab, "every-{screen.name}", if screen == :flashback { "dialog" } else { "main" })
+}
