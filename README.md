@@ -72,6 +72,7 @@ Below, a *look* is whom he's watching in a given crowd. A pause's *twin* has the
 | The record doesn't blame the nose unfairly. | If within each parade you give the same look the same answer, the record is 0%, give or take 0, even if your answers change between parades. | The page shows that. |
 | Forgetting asks first, and lasts. | Taking a parade off a list keeps all the others, in order. The page calls its code for "Forget" and "Forget all" only after a yes. | That it removes the parade you were asked about, and saves that, also when storage is full. A reload doesn't bring a parade back, and other tabs keep their places. |
 | Looking changes nothing. | A counted result opens with its own parade and picks. | Opening the record, a parade and its replays leaves all that's saved as it was. It shows its name from the list, and keeps it when another tab forgets a parade. |
+| High contrast hides nothing in a chart, a key or a flag. | | In screenshots with forced colors, dark and light, the flags show, and each key has a mark for every entry, in a color that's drawn. The charts' words, the pull's lines and the record's margin bars have a contrast of at least 4.5 to 1, and the result's margin shows. That's with Chromium's own forced colors, and not a Windows theme. |
 | The record fits, and works by keyboard. | | It opens at its top in eight windows, and at every eighth width from 320 to 1280, with a mouse or a touch screen, it doesn't scroll sideways. |
 | A result's replay leads on. | "Its twin" finds a pause of the same parade with the same look and the opposite turn. | The buttons, which don't wrap around. |
 | The result is short on a phone. | | At 360 wide it's under 3,500 pixels long, and from 320 up every pause's five facts are there, with none cut off. |
@@ -88,6 +89,7 @@ The proofs about the slider's code, and about asking before forgetting, rely on 
 - "Visible" means a whole pupil. So at about half of all pauses, the slider's end that's away from his gaze stops short, somewhere from 25° to 44°, and 0° isn't in its middle. The end toward his gaze always reaches 45°, and both do when he's watching the middle spectator.
 - When the heads change, the old one rolls off as you left it, and the new one comes on as if you hadn't touched the slider.
 - On a phone the slider's reading takes two lines, to leave the slider more room.
+- With forced colors, the charts, the plan, their keys and the flags keep the page's own colors and backgrounds. The record's red line is darker then.
 - Left and right are always yours, and not the mayor's. Angles are measured from the middle of his head, as seen from above.
 - The pull is the slope of your misses against his turns. At 0% the nose had no effect, at 100% you picked whoever it pointed at, and below zero you leaned against it. "Give or take" is a 95% interval, and a rough one, since you can only miss by whole spectators and not past the end of the crowd. It compares your two picks for each look, so a miss that you make both times adds no doubt.
 - The gaps of 12°, 8° and 6° were chosen by eye, and haven't been tried on a group of people. They hide a small pull: a very steady player with a true pull of 10% seldom misses by a whole spectator, and reads about 2%. The replays also teach you as you go, so this is a game and not a lab test.
@@ -112,6 +114,6 @@ The proofs about the slider's code, and about asking before forgetting, rely on 
 | views/ | The street, the replay, the results and the record, each with its style sheet |
 | game.stet, screens.stet, saved.stet, band.stet | The state, which screen shows, what's remembered, and the sound |
 | player.tests | A player for the page tests, who knows only what's drawn |
-| paint.tests, slider_paint.tests | The screenshot tests. site/test/paint.sh and site/slow/slider_paint.sh run them, and site/host/screenshots.mjs decodes their pictures |
+| paint.tests, contrast.tests, slider_paint.tests | The screenshot tests. The scripts in site/test and site/slow run them, and site/host/screenshots.mjs decodes their pictures |
 
 It uses Stet's look, icons, dialog, toasts, tooltips, shortcuts and data table. It leaves out the shortcuts' palette and help sheet, since the only shortcuts are the numbers that the spectators wear. Tests check that the band plays without an error, but not how it sounds.

@@ -36,6 +36,11 @@ button.big { min-height: 3rem; padding-inline: 2rem; border-radius: 2rem; font-s
 .lean-exact { --lean: #3aa877 }
 .lean-away { --lean: #9a7be0 }
 
+/* Forced colors would change a figure's background and its key, but not what's drawn in it. */
+@media (forced-colors: active) {
+  figure { forced-color-adjust: none; border-radius: 0.75rem; background: var(--paper); color: var(--ink) }
+}
+
 @media (width < 56rem) or (height < 36rem) {
   main { display: flex; flex-direction: column; min-height: 100dvh; padding: 0 }
   .theater { flex: 1; grid-template: min(86vw, 62svh) 1fr / minmax(0, 1fr); height: auto; border-radius: 0 }

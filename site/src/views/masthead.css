@@ -10,6 +10,10 @@ button:is(:hover, [aria-pressed="true"]) { background: #fff2 }
 i { flex: 1; height: 1.05rem; background: var(--lean, #fff3); clip-path: polygon(0 0, 100% 0, 50% 100%) }
 i.current { background: var(--paper) }
 
+@media (forced-colors: active) {
+  .flags { forced-color-adjust: none; background: var(--ink); box-shadow: 0 0 0 2px var(--ink) }
+}
+
 @media (width < 56rem) or (height < 36rem) {
   .masthead { min-height: 3rem; padding: 0.3rem 0.75rem }
   .progress { width: 22rem }

@@ -14,6 +14,12 @@ span::before { content: ""; display: inline-block; margin-right: 0.5rem; vertica
 .key-mark::before { width: 0.75rem; height: 0.75rem; border-radius: 50%; background: var(--ink) }
 .key-band::before { width: 1.2rem; border-top: 2px solid var(--nose-line); box-shadow: 0 0 0 4px #d8402f29 }
 
+/* The usual red has a contrast of under 4.5 with the band. */
+@media (forced-colors: active) {
+  .fit { stroke: #a53328 }
+  .key-band::before { border-color: #a53328 }
+}
+
 @media (width < 36rem) {
   .history { padding: 0.75rem 0.4rem }
   text { font-size: 21px }
