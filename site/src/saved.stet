@@ -13,7 +13,7 @@ live place =
   storage.slot("parade", Bookmark { seed: 0, picks: [] }, area: :session, shows_notice: false)
 
 // This is only read. After a save of its own that failed, a slot stops following the storage.
-live results = storage.slot(scores_key, List<Score>(), on.outside_change: count_as_saved(stored()))
+live results = storage.slot(scores_key, List<Score>(), from_text: scores.read_all, on.outside_change: count_as_saved(stored()))
 
 // The results that this tab couldn't save, with the latest first.
 var unsaved = List<Score>()
@@ -66,7 +66,7 @@ fn count_as_saved(kept: [Score]) {
 
 // What's saved at this moment, which the slot may not have heard of yet.
 fn stored() -> List<Score> {
-  json.try_decode<List<Score>>(Storage.get(:local, scores_key) else "") else []
+  scores.read_all(Storage.get(:local, scores_key) else "") else []
 }
 
 // Text that can't be read is set aside, if there's room left for it.
@@ -74,7 +74,7 @@ fn store(kept: [Score]) -> Bool {
   replaced = Storage.get(:local, scores_key)
   text = if kept.is_empty() { none } else { json.encode(kept) }
   if not Storage.set(:local, scores_key, text) { return false }
-  if replaced is some(unread) and json.try_decode<List<Score>>(unread) is none {
+  if replaced is some(unread) and scores.read_all(unread) is none {
     _ = Storage.set(:local, "{scores_key}.unread", unread)
   }
 

@@ -36,9 +36,10 @@ pub fn Score.open(self) -> Session? {
   if session.is_complete() { session } else { none }
 }
 
-pub proof fn scores_read_back(scores: List<Score>) {
-  claim json.try_decode<List<Score>>(json.encode(scores)) == scores
-}
+// The results in a saved text, or none if nothing in it can be read.
+pub fn read_all(text: Str) -> List<Score>? { json.try_decode<List<Score>>(text) }
+
+pub proof fn scores_read_back(scores: List<Score>) { claim read_all(json.encode(scores)) == scores }
 
 const scores_kept = 6
 
