@@ -33,10 +33,10 @@ One parade is a rough measure, so "Your record" adds up the last six. Its button
 
 - The verdict comes from just the counted parades on the list, each whole and once, in whatever order you played them. A record of one parade gives that parade's own figures and headline.
 - The pull, the margin and the headline are worked out as for one parade, over all the picks. Halves round away from zero, and twins always come from the same parade. So if within each parade you give the same look the same answer, your record says 0%, give or take 0.
-- A result from before there was a record, or one whose saved picks don't make a whole parade, keeps its place among the six but isn't counted.
+- A result from before there was a record, or one whose saved picks can't be read or don't make a whole parade, keeps its place among the six but isn't counted. An entry with no readable seed or percentage is dropped by itself.
 - "Open" shows a parade's result again, with its name from the list above its score. It keeps that name while it's open. Looking changes nothing that's saved, and a reload returns to your welcome screen or your own result.
 - A tab lists what's saved now, with its own unsaved parades as the latest, and six at most. A parade is unsaved if storage was full when it was finished, and then its result and its row say "Not saved". If there's room, it's saved when that tab next finishes or forgets a parade.
-- "Forget" and "Forget all" ask first. A reload never brings a parade back, and no tab loses its place.
+- "Forget" and "Forget all" ask first. A reload never brings a parade back, and no tab loses its place. "Forget all" also removes any copy of your results that was set aside.
 
 ## The rules that it keeps
 
@@ -68,6 +68,7 @@ Below, a *look* is whom he's watching in a given crowd. A pause's *twin* has the
 | Your last six results are remembered. | Adding a new parade's result to a list puts it first, and keeps just the five before it, in order. A parade that's already listed keeps its first result, and isn't listed again. | A parade is added at its last pick, and tabs share the list. |
 | A parade that you finish while there's room outlasts a reload, and a forgotten one never comes back. | | Two tabs finish, forget and reload at random while storage fills and empties, and after each step both list what a plain model does, with "Not saved" on just the unsaved rows. A parade is saved when there's room for it alone. |
 | The record's verdict comes from just the counted parades on its list. | The list has at most six parades, each once, whatever was saved. One counts just when it has 24 picks that could have been played, as every parade that you finish has. The number found and the pull are summed over all the picks of those that count, and the pull goes to the nearest percent, with halves away from zero. Neither their order nor an uncounted result changes any figure. The verdict follows the rules above, with half of all the picks in place of 12. | Showing the verdict, the chart and the list. |
+| One damaged result never costs you another. | An undamaged list reads back as it was written. | The others are all read, in order, with any JSON in place of one result's picks, seed or percentage, or any text in place of a part of it. A list that's cut short keeps its whole results. The page lists them, saves them with the next parade, and can forget each one. |
 | A record of one parade is that parade. | If just one parade counts, the record has all of that parade's own figures, from which the headline comes. | The page shows the same figures, headline and sentence. |
 | The record doesn't blame the nose unfairly. | If within each parade you give the same look the same answer, the record is 0%, give or take 0, even if your answers change between parades. | The page shows that. |
 | Forgetting asks first, and lasts. | Taking a parade off a list keeps all the others, in order. The page calls its code for "Forget" and "Forget all" only after a yes. | That it removes the parade you were asked about, and saves that, also when storage is full. A reload doesn't bring a parade back, and other tabs keep their places. |
@@ -102,6 +103,7 @@ The proofs about the slider's code, and about asking before forgetting, rely on 
 - An unsaved parade is in its own tab's record until a reload. After that its result still shows, but isn't listed or marked. Another tab's "Forget all" doesn't reach it.
 - If there's room for only some of a tab's unsaved parades, the latest are saved. The rest stay at the top of its list.
 - If the browser won't even save a shorter list, "Forget" says so and leaves the parade listed. "Forget all" needs no room.
+- Saved text in which no result can be read is set aside at the next save, if there's room. A copy that was set aside is never read again, since it may hold forgotten parades.
 - Nothing is kept of a forgotten parade, so if a duplicate of its tab goes on to finish it, that's a new result.
 - The cork and the tomato count as different noses. At a 25° turn they share 77% of their outline, and the cork's flat end and nostrils tell them apart.
 

@@ -25,6 +25,7 @@ test "a result with unreadable picks keeps its place, and an unreadable entry go
     (b_with_a_null, uncounted_b),
     (`{"seed":6,"percent":11,"picks":"oops"}`, uncounted_b),
     (`{"seed":6,"percent":11,"picks":[0,3,oops`, uncounted_b),
+    (`{"seed":6,"percent":11,"picks":[9223372036854775807,1e999]}`, uncounted_b),
     ("null", []),
     (`{"seed":6,"percent":"11"}`, []),
   )

@@ -13,7 +13,12 @@ live place =
   storage.slot("parade", Bookmark { seed: 0, picks: [] }, area: :session, shows_notice: false)
 
 // This is only read. After a save of its own that failed, a slot stops following the storage.
-live results = storage.slot(scores_key, List<Score>(), from_text: scores.read_all, on.outside_change: count_as_saved(stored()))
+live results = storage.slot(
+  scores_key,
+  List<Score>(),
+  from_text: scores.read_all,
+  on.outside_change: count_as_saved(stored()),
+)
 
 // The results that this tab couldn't save, with the latest first.
 var unsaved = List<Score>()
@@ -43,9 +48,12 @@ pub fn forget(seed: Int) -> Bool {
   true
 }
 
-// Even full storage lets a key be removed.
+// This takes any copies that were set aside too. Even full storage lets a key be removed.
 pub fn forget_all() {
-  _ = Storage.set(:local, scores_key, none)
+  for key in Storage.keys(:local) {
+    if key.cut('.').0 == scores_key { _ = Storage.set(:local, key, none) }
+  }
+
   @unsaved.clear()
 }
 
