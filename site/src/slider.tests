@@ -3,8 +3,9 @@ import test_tabs { BrowserTab, css, open_blank_tab, open_tab, wait }
 import ./model/reach { Reach }
 import ./player {
   all_saved, face_in, line_end, marker_at, nose_bearing, nose_offset, open_still_tab, play_to,
-  skip_into, slider, wait_for_pause, watched_number,
+  skip_into, skip_to, slider, wait_for_pause, watched_number,
 }
+import ./rules/bookmark { Bookmark }
 import ./rules/parade { Parade }
 import ./rules/samples { a }
 
@@ -117,6 +118,17 @@ test "an end of the slider stops short where going on would leave no pupil whole
     tab.press(key)
     expect note(tab) is none
   }
+}
+
+test "a slider that starts at a short end keeps its prompt until it's pushed, and then says why" {
+  tab = open_still_tab()
+  skip_to(tab, Bookmark { seed: 506, picks: [], has_moved_on: true })
+  tab.press("1")
+  expect reading(tab) == "25° right" and note(tab) is none
+  tab.press_in(slider, each("right", "end"))
+  expect reading(tab) == "25° right" and note(tab) == "Any further hides his pupils."
+  tab.press("left")
+  expect reading(tab) == "24° right" and note(tab) is none
 }
 
 // model/figure.tests checks that a whole pupil shows over just this range.
