@@ -131,6 +131,67 @@ test "a slider that starts at a short end keeps its prompt until it's pushed, an
   expect reading(tab) == "24° right" and note(tab) is none
 }
 
+type Push = key(left: Text, right: Text) | mouse_drag | finger_drag
+
+const pushes: List<Push> = [
+  :key("left", "right"),
+  :key("down", "up"),
+  :key("pagedown", "pageup"),
+  :key("home", "end"),
+  :mouse_drag,
+  :finger_drag,
+]
+
+// Goes as far as it can to one side, which is -1 or 1. A drag starts on the thumb.
+fn push(tab: BrowserTab, how: Push, side: Int) {
+  track = tab.bounding_box(slider)
+  [low, value, high] = [
+    tab.attribute(slider, "min"),
+    some(tab.value(slider)),
+    tab.attribute(slider, "max"),
+  ].filter_map(text => text?.to_float()) else panic("not a slider")
+  thumb = 10.0 + (track.width - 20.0) * (value - low) / (high - low)
+  (beyond, y) = (if side < 0 { -8.0 } else { track.width + 8.0 }, track.height / 2.0)
+  match how {
+    :key(left, right) => for _ in 0..6 {
+      tab.press_in(slider, if side < 0 { left } else { right })
+    }
+    :mouse_drag => {
+      tab.point_at(slider, thumb, y)
+      tab.pointer_down()
+      tab.point_at(slider, beyond, y)
+      tab.pointer_up()
+    }
+    :finger_drag => {
+      tab.finger_down(slider, thumb, y)
+      tab.finger_move(slider, beyond, y)
+      tab.finger_up()
+    }
+  }
+}
+
+test "however it's pushed, and wherever it starts, the note shows just at a short end" {
+  set_time_limit(120s)
+
+  // Two start at a short end, one is moved to a short end, and one to a full 45°.
+  (seed, round, side, end) =
+    each((506, 0, 1, 25), (866, 0, -1, -25), (5, 2, -1, -30), (5, 2, 1, 45))
+  tab = open_still_tab()
+  for how in pushes {
+    skip_to(tab, Bookmark { seed, picks: List.filled(round + 1, 0), has_moved_on: false })
+
+    // Passing over it, or through it, isn't a push.
+    tab.hover(slider)
+    for key in ["shift", "2", "tab"] { tab.press_in(slider, key) }
+    expect note(tab) is none
+
+    if end.abs() > 25 { tab.type(slider, "{end - 5 * side}") }
+    push(tab, how, side)
+    expect tab.value(slider) == "{end}"
+    expect note(tab) == if end == 45 { none } else { some("Any further hides his pupils.") }
+  }
+}
+
 // model/figure.tests checks that a whole pupil shows over just this range.
 test "at every pause, the slider has that face's ends, and his gaze holds at both" {
   set_time_limit(120s)
