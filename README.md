@@ -24,7 +24,7 @@ After a pick, the slider turns his head up to 45° to the left and to the right,
 
 - However you turn his head, his gaze stays on the same spectator.
 - Turning it changes no pick, no result and nothing that's saved. The outcome, its flag and its sentence tell of the pause as it was asked.
-- A whole pupil always shows, and that outranks the 45°. Where turning further from his gaze would leave neither pupil whole, that end of the slider stops at the last degree that shows one, and says why.
+- A whole pupil always shows, and that outranks the 45°. Where turning further from his gaze would leave neither pupil whole, that end of the slider stops at the last degree that shows one. Reaching it or pushing against it shows "Any further hides his pupils.", and gives that to a screen reader. Until you touch the slider, its prompt stays.
 - "March on" sets off from wherever you left his head. By himself he still turns no further than 25°.
 
 ## Your record
@@ -52,7 +52,7 @@ Below, a *look* is whom he's watching in a given crowd. A pause's *twin* has the
 |-|-|-|
 | Both eyes aim at exactly one spectator. | Each pause has one direction to look in, and only the watched spectator stands there. | Both sight lines meet that spectator's face, and both pupils lie on them, for every kind of eye and every possible pause. Page tests find 24 of 24 by laying a ruler on the drawn eyes. |
 | At least one pupil is visible. | | In the model, a whole pupil is clear of the lids, the nose, the brows and the other eye, for all 216 faces at all 168 possible pauses and every position of the slider. Poses during a march are sampled, from the slider's ends too. For one parade, the page draws the model's shapes. In screenshots of one parade at three window sizes, a whole pupil is dark against its iris, before and after every pick, and at two sizes, at both ends of the slider. |
-| The slider goes to 45°, as far as a whole pupil shows. | Each end is somewhere from 25° to 45°. | For every face and gaze, it reaches just those turns up to 45° that show a whole pupil. The mouse, touch and the keys, the turn that's shown beside it, and the note at a short end. "March on" sets off from where it was left. |
+| The slider goes to 45°, as far as a whole pupil shows. | Each end is somewhere from 25° to 45°. | For every face and gaze, it reaches just those turns up to 45° that show a whole pupil. The mouse, touch and the keys, the turn that's shown beside it, and the note at a short end, also where the slider starts at one. "March on" sets off from where it was left. |
 | However you turn his head, his gaze stays put. | The pose that's worked out for any turn has that turn, and looks toward the watched spectator. | The page draws that pose. At both ends of the slider, at every pause of one parade, both eyes and both sight lines are on that spectator. |
 | Turning his head changes no pick, no result and nothing that's saved. | The code that takes the slider's value makes no pick, doesn't march on or deal a new parade, and uses no storage. | The slider calls just that code. The outcome, its flag, its sentence, the result and its replay stay as they were. |
 | The slider's reading takes no room from a round. | | In three phone windows, the page is no taller than before and the plan is the same size. At ten widths from 320 to 1280, the reading is within the slider's height, and nothing scrolls sideways. |
@@ -88,6 +88,7 @@ The proofs about the slider's code, and about asking before forgetting, rely on 
 - The eyes are on one spectator from the pause until you march on. In between they sweep along the crowd, both aimed at one point. As one head rolls off and the next rolls on, there's a moment with no eyes on the stage, and that's fine.
 - A reload during a march goes straight to the pause that he was marching to. It also puts the replay's slider back, and hushes the band. Before the first march, it may deal a new parade.
 - "Visible" means a whole pupil. So at about half of all pauses, the slider's end that's away from his gaze stops short, somewhere from 25° to 44°, and 0° isn't in its middle. The end toward his gaze always reaches 45°, and both do when he's watching the middle spectator.
+- Where the slider starts at a short end, pressing it counts as a push, even before it's dragged. Hovering over it or tabbing through it doesn't.
 - When the heads change, the old one rolls off as you left it, and the new one comes on as if you hadn't touched the slider.
 - On a phone the slider's reading takes two lines, to leave the slider more room.
 - With forced colors, the charts, the plan, their keys and the flags keep the page's own colors and backgrounds. The record's red line is darker then.

@@ -97,6 +97,7 @@ test "Home and End go to 45° each way, and halfway between is 0°" {
 fn note(tab: BrowserTab) -> Text? {
   shown = tab.texts(css(".limit")).first()
   expect tab.attribute(slider, "aria-description") == shown
+  expect tab.texts(css("label [aria-live]")).join("") == (shown else "")
   shown
 }
 
@@ -129,6 +130,16 @@ test "a slider that starts at a short end keeps its prompt until it's pushed, an
   expect reading(tab) == "25° right" and note(tab) == "Any further hides his pupils."
   tab.press("left")
   expect reading(tab) == "24° right" and note(tab) is none
+}
+
+test "a push doesn't carry over to a later pause that starts at a short end" {
+  tab = open_still_tab()
+  skip_to(tab, Bookmark { seed: 202, picks: [0], has_moved_on: false })
+  for key in ["end", "enter"] { tab.press_in(slider, key) }
+  tab.press("1")
+  expect reading(tab) == "25° left" and note(tab) is none
+  tab.press_in(slider, "left")
+  expect reading(tab) == "25° left" and note(tab) is not none
 }
 
 type Push = key(left: Text, right: Text) | mouse_drag | finger_drag

@@ -12,9 +12,9 @@ button { flex: none }
 
 /* The reading has a set width, so that the slider keeps its length as it's dragged. */
 label { grid-template-columns: minmax(0, 1fr) auto; align-items: center; gap: 0.2rem 0.25rem; margin: 0; font-size: 0.9rem }
-.prompt, .limit { grid-area: 1 / 1 / 2 / 3 }
-.prompt:has(+ .limit) { opacity: 0 }
-.limit { align-self: start; color: #a53328 }
+.prompt, .note { grid-area: 1 / 1 / 2 / 3 }
+.prompt:has(+ .note .limit) { opacity: 0 }
+.note { align-self: start; color: #a53328 }
 input { grid-area: 2 / 1; min-width: 0 }
 .reading { grid-area: 2 / 2; width: 8.5ch; font-weight: 700; line-height: 1; text-align: end }
 

@@ -89,25 +89,35 @@ view Review(answer: Answer) {
 
 const limit_note = "Any further hides his pupils."
 
-// A screen reader hears the reading and the note from the slider itself.
+const slider_keys: List<Text> =
+  ["ArrowLeft", "ArrowRight", "ArrowUp", "ArrowDown", "PageUp", "PageDown", "Home", "End"]
+
+// A screen reader hears the reading and the note from the slider itself. The note is also announced
+// as it comes, since a push against an end changes no value, and so sends no input event either.
 view Slider(gaze: Int) {
+  var is_touched = false
   live ends = Reach(game.session.head(), gaze)
   live reading = words.angle(game.shown_turn)
-  live is_stopped_short = game.tried_turn is some(turn)
-    and (turn == @ends.left or turn == @ends.right)
-    and turn.abs() < widest_turn
+  live is_stopped_short = (@is_touched or game.tried_turn is not none)
+    and (game.shown_turn == @ends.left or game.shown_turn == @ends.right)
+    and game.shown_turn.abs() < widest_turn
 
   <label>
-    <span class="prompt">"Turn his head. His gaze won’t budge."</span>
-    if @is_stopped_short { <span class="limit" aria-hidden="true">{limit_note}</span> }
+    <span class="prompt" id="slider-prompt">"Turn his head. His gaze won’t budge."</span>
+    <span class="note" aria-live="polite">
+      if @is_stopped_short { <span class="limit">{limit_note}</span> }
+    </span>
     <input
       type="range"
       min={@ends.left}
       max={@ends.right}
+      aria-labelledby="slider-prompt"
       aria-valuetext={@reading}
       aria-description={if @is_stopped_short { limit_note } else { none }}
       value={game.shown_turn}
       on.input={game.try_turn(value)}
+      on.pointerdown={@is_touched = true}
+      on.keydown={if slider_keys.has(event.key) { @is_touched = true }}
       on.keydown.enter.prevent={game.move_on()}
     />
     <span class="reading" aria-hidden="true">{@reading}</span>
