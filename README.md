@@ -6,11 +6,11 @@ Click or tap a spectator, or press their number, and press Enter to march on. Af
 
     stet run --watch     # serves the page on port 8080
     stet test            # needs Node 22.15 or later, and Chromium
-    stet test --scripts  # also checks the pixels of screenshots
+    stet test --scripts  # also checks screenshots, some with forced colors
     stet prove
     (cd site && slow/slider_paint.sh)  # the pixels at the slider's ends
 
-The page is HTML and SVG, written in Stet. Stet's pages are experimental, and this one has only been tried in Chromium.
+The page is HTML and SVG, written in Stet. Stet's pages are experimental, and this one has only been tried in Chromium. The promises below about fitting a window are for the usual text size, and with larger text you may have to scroll. The last level is hard on a small phone, where looking at the next spectator moves a pupil by little more than a pixel.
 
 ## Each pick's flag
 
@@ -40,10 +40,10 @@ One parade is a rough measure, so "Your record" adds up the last six. Its button
 
 ## The rules that it keeps
 
-The proofs cover how a parade is dealt, the order of play, the sums behind a result, and the rules for what to save. Three things that many rules depend on are only tested:
+The proofs cover how a parade is dealt, the order of play, each pick's flag, the sums behind a result, and the rules for what to save. Three things that many rules depend on are only tested:
 
 - **What you see and press.** That's the geometry, the controls, and that the page draws what the proved rules give it.
-- **The saving itself.** That's writing to the browser's storage at the right time, reading it back, and sharing it between tabs.
+- **The saving itself.** That's writing to the browser's storage at the right time, reading it back, sharing it between tabs, and keeping a parade that didn't fit.
 - **The size of the margin,** which is the "give or take". The proofs about the verdict take the margin as given, so a wrong one could give a wrong headline. In tests, the margin matches a second calculation for one to six parades. It also covers a simulated player's average pull about 95% of the time, for 18 kinds of player over one parade, and for one kind over two and over six.
 
 Below, a *look* is whom he's watching in a given crowd. A pause's *twin* has the same look, with his head turned just as far the other way.
@@ -64,10 +64,10 @@ Below, a *look* is whom he's watching in a given crowd. A pause's *twin* has the
 | The chart measures the pull. | The percentage is the sum of each miss times its turn, over the sum of the turns' squares, to the nearest percent. You're judged to lean with the nose, or against it, just when the pull is beyond the margin on that side. A lean with the nose counts as strong from 30%, however few you found. | That a strong lean is called "Led by the nose", a weaker one "A gentle tug", and one against the nose "Contrary by nature". Showing the figures, the chart, the gallery and the table. |
 | "Nose-proof" has to be earned. | You get it just when your pull is within the margin, the two add up to 20 or less, and you found at least 12 of the 24. If the pull is within the margin but the sum is over 20, it's "Too scattered to call". If you only found too few, it's "Not the nose’s fault". This goes by the rounded figures that you read, and ignores the pull's sign. | Showing the headline, and the sentence that goes with it. |
 | It doesn't blame the nose unfairly. | Each look comes as often with the head turned left as right. If you always give the same look the same answer, however wrong, you get 0%, give or take 0, and your headline is "Nose-proof", or "Not the nose’s fault" if you found fewer than 12. | The page shows that percentage and headline. |
-| A reload keeps your place. | A saved place opens with the same parade, picks and pause, at the same step, except that a march opens at its end. Opening one never makes up a pick. | The page saves your place at each step, and opens it as it loads. Each tab has its own. If storage is damaged or full, the game still plays, but a reload may lose your place. |
+| A reload keeps your place. | A saved place opens with the same parade, picks and pause, at the same step, except that a march opens at its end. Opening one never makes up a pick. | The page saves your place at each step, and opens it as it loads. Each tab has its own. If storage is damaged or full, the game still plays, but a reload may lose your place, with no warning. |
 | Your last six results are remembered. | Adding a new parade's result to a list puts it first, and keeps just the five before it, in order. A parade that's already listed keeps its first result, and isn't listed again. | A parade is added at its last pick, and tabs share the list. |
 | A parade that you finish while there's room outlasts a reload, and a forgotten one never comes back. | | Two tabs finish, forget and reload at random while storage fills and empties, and after each step both list what a plain model does, with "Not saved" on just the unsaved rows. A parade is saved when there's room for it alone. |
-| The record's verdict comes from just the counted parades on its list. | The list has at most six parades, each once, whatever was saved. One counts just when it has 24 picks that could have been played, as every parade that you finish has. The number found and the pull are summed over all the picks of those that count, and the pull goes to the nearest percent, with halves away from zero. Neither their order nor an uncounted result changes any figure. The verdict follows the rules above, with half of all the picks in place of 12. | Showing the verdict, the chart and the list. |
+| The record's verdict comes from just the counted parades on its list. | The list has at most six parades, each once, whatever was saved. If none was saved twice, they're the first six that it's given, in order. One counts just when it has 24 picks that could have been played, as every parade that you finish has. The number found and the pull are summed over all the picks of those that count, and the pull goes to the nearest percent, with halves away from zero. Neither their order nor an uncounted result changes any figure. The verdict follows the rules above, with half of all the picks in place of 12. | Showing the verdict, the chart and the list. |
 | One damaged result never costs you another. | An undamaged list reads back as it was written. | The others are all read, in order, with any JSON in place of one result's picks, seed or percentage, or any text in place of a part of it. A list that's cut short keeps its whole results. The page lists them, saves them with the next parade, and can forget each one. |
 | A record of one parade is that parade. | If just one parade counts, the record has all of that parade's own figures, from which the headline comes. | The page shows the same figures, headline and sentence. |
 | The record doesn't blame the nose unfairly. | If within each parade you give the same look the same answer, the record is 0%, give or take 0, even if your answers change between parades. | The page shows that. |
@@ -105,7 +105,7 @@ The proofs about the slider's code, and about asking before forgetting, rely on 
 - If there's room for only some of a tab's unsaved parades, the latest are saved. The rest stay at the top of its list.
 - If the browser won't even save a shorter list, "Forget" says so and leaves the parade listed. "Forget all" needs no room.
 - Saved text in which no result can be read is set aside at the next save, if there's room. A copy that was set aside is never read again, since it may hold forgotten parades.
-- Nothing is kept of a forgotten parade, so if a duplicate of its tab goes on to finish it, that's a new result.
+- Nothing is kept of a forgotten parade, so if a duplicate of its tab goes on to finish it, that's a new result. So is one that the duplicate has finished and couldn't save, unless it saw the other tab save it.
 - The cork and the tomato count as different noses. At a 25° turn they share 77% of their outline, and the cork's flat end and nostrils tell them apart.
 
 ## The code

@@ -1,5 +1,7 @@
 # Reviews
 
+The four bugs below have since been fixed, and the owner has settled the questions. README.md says what holds today.
+
 ## 2027-01-08, of ebac350
 
 I played the built page in Chromium by mouse, touch and keys, in windows from 320 by 256 to 1920 by 1200. I tried the ticket's cases, the slider's ends, double clicks, keys behind a dialog, reloads, starting over in a march, two tabs, the browser's Back, full and damaged storage, the wildest picks, and 1,500 random steps. At all 24 pauses of parade A, in seven windows, a round is no taller than before the ticket. In the model, I worked out the slider's ends for 1,000 parades, and found a whole pupil in each of 145,080 poses of marches from its shortest ends. Nothing broke SPEC.md's own rules.
