@@ -141,6 +141,7 @@ test "from 320 pixels up, the record never scrolls sideways, and nor does its li
   tab.set_reduced_motion(true)
   tab.visit("/")
   tab.store(:local, "scores", json.encode(full_record))
+  if each(false, true) { finish_unsaved(tab) }
   tab.click("Your record")
   for width in 320..=1280 by 8 {
     tab.resize(width, 700)
@@ -150,14 +151,19 @@ test "from 320 pixels up, the record never scrolls sideways, and nor does its li
   }
 }
 
-test "Not saved leaves the result's headline in view, and nothing scrolls sideways" {
+fn finish_unsaved(tab: BrowserTab) {
+  skip_into(tab, played(1, "1".repeat(24)), 23)
+  tab.set_storage_full(true)
+  for key in ["1", "enter"] { tab.press(key) }
+  expect tab.is_visible("Not saved")
+}
+
+test "Not saved is in view with a result's score and headline, in any window" {
   set_time_limit(120s)
   (width, height) = each(windows)
   tab = open_with(full_record)
   tab.resize(width, height)
-  skip_into(tab, played(1, "1".repeat(24)), 23)
-  tab.set_storage_full(true)
-  for key in ["1", "enter"] { tab.press(key) }
+  finish_unsaved(tab)
   for is_opened in [false, true] {
     if is_opened {
       for button in ["Your record", "Open Parade 6"] { tab.click(button) }
@@ -166,10 +172,6 @@ test "Not saved leaves the result's headline in view, and nothing scrolls sidewa
     boxes = tab.bounding_boxes(css(".summary :is(.badge, .eyebrow, h2)"))
     expect boxes.size == 3 and boxes.all(box => box.y >= 0.0 and box.y + box.height <= F64(height))
   }
-
-  tab.click("Back")
-  expect tab.is_visible("Not saved")
-  expect not tab.overflows_horizontally(css("html, .record, .record :has(> table), .record td"))
 }
 
 test "at 360 wide the result is under 3,500 long, and no phone cuts off a fact about a pause" {

@@ -31,7 +31,7 @@ fn entries(record: Record) -> List<Entry> {
 
 pub view RecordList(record: Record) {
   live columns = [
-    column("title", "Parade", sortable: false),
+    column("title", "Parade", sortable: false, cell_class: "wrap"),
     column("found", "Found", sortable: false),
     column("pull", "Pull", sortable: false),
     column("headline", "Headline", sortable: false),
