@@ -49,7 +49,7 @@ fn entries_in(text: Str) -> List<Text> {
     return entries.map(entry => entry.json())
   }
 
-  text.split('{').list().map(piece => {
+  text.split('{').list().filter(piece => piece.contains("seed")).map(piece => {
     (inside, rest) = piece.cut('}')
     if rest is none { "\{{inside}" } else { "\{{inside}\}" }
   })
