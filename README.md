@@ -16,7 +16,7 @@ The page is HTML and SVG, written in Stet. Stet's pages are experimental, and th
 
 A right pick is "Spot on". A miss is "Pulled with the nose" when it's on the same side of his gaze as the nose's line, however far it goes, and otherwise "Pushed against it". So picking the spectator nearest the nose's line is never "Pushed against it".
 
-A flag doesn't always show which way its pick moved the percentage. That goes by which way his head is turned from straight ahead, so when he looks further out than his nose points, a pick toward the nose lowers it.
+A flag doesn't always show which way its pick moved the percentage. The percentage goes by which way his head is turned from straight ahead, so when he looks further out than his nose points, a pick toward the nose lowers it.
 
 ## Turning his head
 
@@ -66,7 +66,7 @@ Below, a *look* is whom he's watching in a given crowd. A pause's *twin* has the
 | It doesn't blame the nose unfairly. | Each look comes as often with the head turned left as right. If you always give the same look the same answer, however wrong, you get 0%, give or take 0, and your headline is "Nose-proof", or "Not the nose’s fault" if you found fewer than 12. | The page shows that percentage and headline. |
 | A reload keeps your place. | A saved place opens with the same parade, picks and pause, at the same step, except that a march opens at its end. Opening one never makes up a pick. | The page saves your place at each step, and opens it as it loads. Each tab has its own. If storage is damaged or full, the game still plays, but a reload may lose your place, with no warning. |
 | Your last six results are remembered. | Adding a new parade's result to a list puts it first, and keeps just the five before it, in order. A parade that's already listed keeps its first result, and isn't listed again. | A parade is added at its last pick, and tabs share the list. |
-| A parade that you finish while there's room outlasts a reload, and a forgotten one never comes back. | | Two tabs finish, forget and reload at random while storage fills and empties, and after each step both list what a plain model does, with "Not saved" on just the unsaved rows. A parade is saved when there's room for it alone. |
+| A parade that you finish while there's room outlasts a reload, and a forgotten one never comes back. | | Two tabs finish, forget and reload at random while storage fills and empties, and after each step both list what a plain model does, with "Not saved" on just the unsaved rows. A parade is saved when there's room for it alone. For a parade that's finished in two tabs, see the choices below. |
 | The record's verdict comes from just the counted parades on its list. | The list has at most six parades, each once, whatever was saved. If none was saved twice, they're the first six that it's given, in order. One counts just when it has 24 picks that could have been played, as every parade that you finish has. The number found and the pull are summed over all the picks of those that count, and the pull goes to the nearest percent, with halves away from zero. Neither their order nor an uncounted result changes any figure. The verdict follows the rules above, with half of all the picks in place of 12. | Showing the verdict, the chart and the list. |
 | One damaged result never costs you another. | An undamaged list reads back as it was written. | The others are all read, in order, with any JSON in place of one result's picks, seed or percentage, or any text in place of a part of it. A list that's cut short keeps its whole results. The page lists them, saves them with the next parade, and can forget each one. |
 | A record of one parade is that parade. | If just one parade counts, the record has all of that parade's own figures, from which the headline comes. | The page shows the same figures, headline and sentence. |
@@ -105,7 +105,7 @@ The proofs about the slider's code, and about asking before forgetting, rely on 
 - If there's room for only some of a tab's unsaved parades, the latest are saved. The rest stay at the top of its list.
 - If the browser won't even save a shorter list, "Forget" says so and leaves the parade listed. "Forget all" needs no room.
 - Saved text in which no result can be read is set aside at the next save, if there's room. A copy that was set aside is never read again, since it may hold forgotten parades.
-- Nothing is kept of a forgotten parade, so if a duplicate of its tab goes on to finish it, that's a new result. So is one that the duplicate has finished and couldn't save, unless it saw the other tab save it.
+- Nothing is kept of a forgotten parade, so if a duplicate of its tab goes on to finish it, that's a new result. If the duplicate already has it as an unsaved parade, it drops its copy on hearing that the parade was saved. One that never hears that, as when it was frozen until after you forgot it, keeps its own result.
 - The cork and the tomato count as different noses. At a 25° turn they share 77% of their outline, and the cork's flat end and nostrils tell them apart.
 
 ## The code
