@@ -89,8 +89,9 @@ view Review(answer: Answer) {
 
 const limit_note = "Any further hides his pupils."
 
-const slider_keys: List<Text> =
-  ["ArrowLeft", "ArrowRight", "ArrowUp", "ArrowDown", "PageUp", "PageDown", "Home", "End"]
+const slider_keys: List<Text> = [
+  "ArrowLeft", "ArrowRight", "ArrowUp", "ArrowDown", "PageUp", "PageDown", "Home", "End",
+]
 
 // A screen reader hears the reading and the note from the slider itself. The note is also announced
 // as it comes, since a push against an end changes no value, and so sends no input event either.
