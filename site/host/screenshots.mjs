@@ -1,5 +1,5 @@
 #!/usr/bin/env node
-// Provides the Screenshots port of site/src/paint.tests, since a test can't read files itself.
+// Provides the Screenshots port of site/src/helpers/pixels.tests, since a test can't read files itself.
 // The protocol is in `stet doc TESTS.port`.
 import { readFileSync } from "node:fs";
 import { createInterface } from "node:readline";

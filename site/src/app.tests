@@ -1,5 +1,5 @@
 import test_tabs { css, open_tab, wait }
-import ./player {
+import ./helpers/player {
   march_on, middle, open_parade, open_still_parade, open_still_tab, pick, skip_into, wait_for_pause,
   watched_number,
 }

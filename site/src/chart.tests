@@ -1,7 +1,7 @@
 // Reads the chart by its own axes, for players whose misses need very different amounts of room.
 import test_tabs { BrowserTab, css, open_tab }
+import ./helpers/player { corners, numbers, skip_to }
 import ./model/outline { Point }
-import ./player { corners, numbers, skip_to }
 import ./rules/bookmark { Bookmark }
 import ./rules/parade { Parade }
 import ./rules/pauses { Pause }

@@ -1,8 +1,8 @@
 // Checks that the charts, their keys and the flags can be read. site/test/contrast.sh runs these
 // with forced colors. After a failure, the picture is in tmp/screenshots.
 import test_tabs { BoundingBox, BrowserTab, browser_only, css }
-import ./paint { Screenshots }
-import ./player { finish, open_with, play_to }
+import ./helpers/pixels { Screenshots }
+import ./helpers/player { finish, open_with, play_to }
 import ./rules/samples { a, b }
 
 with test_tabs

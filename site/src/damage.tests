@@ -1,8 +1,8 @@
 // What becomes of the record when one of its saved results is damaged.
 import json
 import test_tabs { BrowserTab, css }
-import ./player { finish, open_still_tab }
-import ./record { row_a, row_c, rows, verdict }
+import ./helpers/player { finish, open_still_tab }
+import ./helpers/readings { row_a, row_c, rows, verdict }
 import ./rules/samples { a, b, c }
 
 with test_tabs

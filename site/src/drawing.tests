@@ -1,10 +1,10 @@
 // The model's tests try every face at every pause. These check that the page draws that model.
 import test_tabs { BoundingBox, BrowserTab, css, open_tab }
+import ./helpers/player { corners, open_still_parade, skip_to }
 import ./model/eye { Eye }
 import ./model/figure { Figure }
 import ./model/outline { Point }
 import ./model/pose { Pose }
-import ./player { corners, open_still_parade, skip_to }
 import ./rules/bookmark { Bookmark }
 import ./rules/parade { Parade }
 

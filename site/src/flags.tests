@@ -1,6 +1,6 @@
 // What each pick is called, wherever that's shown.
 import test_tabs { BrowserTab, css }
-import ./player { finish, open_still_tab, open_with, skip_into }
+import ./helpers/player { finish, open_still_tab, open_with, skip_into }
 import ./rules/samples { a, c, played }
 
 with test_tabs

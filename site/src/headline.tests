@@ -1,6 +1,6 @@
 // Reads the result back for given picks, all on the parade with seed 5.
 import test_tabs { css, open_tab }
-import ./player { skip_to }
+import ./helpers/player { skip_to }
 import ./rules/bookmark { Bookmark }
 
 with test_tabs

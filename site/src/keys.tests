@@ -1,6 +1,6 @@
 // Tries the keys wherever the focus can be, since each step of the game moves it.
 import test_tabs { BrowserTab, css }
-import ./player { open_still_parade, open_with, skip_to }
+import ./helpers/player { open_still_parade, open_with, skip_to }
 import ./rules/bookmark { Bookmark }
 import ./rules/samples { a, b }
 

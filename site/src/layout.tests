@@ -1,7 +1,9 @@
 // Measures where things are, in windows of many sizes.
 import json
 import test_tabs { BrowserTab, css, open_blank_tab }
-import ./player { finish, open_still_parade, open_with, play_to, skip_into, skip_to, slider }
+import ./helpers/player {
+  finish, open_still_parade, open_with, play_to, skip_into, skip_to, slider,
+}
 import ./rules/bookmark { Bookmark }
 import ./rules/samples { a, b, c, d, played }
 import ./rules/scores { Score }

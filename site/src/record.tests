@@ -1,26 +1,10 @@
 import test_tabs { BrowserTab, css }
-import ./player { all_saved, finish, open_still_tab, open_with, play_on, skip_into }
+import ./helpers/player { all_saved, finish, open_still_tab, open_with, play_on, skip_into }
+import ./helpers/readings { row_a, row_b, row_c, row_d, rows, verdict }
 import ./rules/samples { a, b, c, d, flawless, played }
 import ./rules/scores { Score }
 
 with test_tabs
-
-// What a result or the record says, but for the sentence.
-pub fn verdict(tab: BrowserTab) -> Text {
-  tab.texts(css(".summary :is(.eyebrow, h2, h3, strong, span)")).join(" | ")
-}
-
-pub fn rows(tab: BrowserTab) -> List<Text> {
-  List.filled_by(tab.count(css(".record tbody tr")), i => {
-    cells = tab.texts(css("tbody tr:nth-child({i + 1}) > :nth-child(n + 2):nth-child(-n + 4)"))
-    cells.filter(cell => not cell.is_empty()).join(" | ")
-  })
-}
-
-pub const row_a = "13 of 24 | 15%, give or take 15 | Too scattered to call"
-pub const row_b = "18 of 24 | 11%, give or take 16 | Too scattered to call"
-pub const row_c = "10 of 24 | 9%, give or take 15 | Too scattered to call"
-const row_d = "10 of 24 | 15%, give or take 12 | A gentle tug"
 
 const result_c = "You found 10 of 24 | Too scattered to call | 9% | nose pull, give or take 15"
 

@@ -1,6 +1,6 @@
 // Reads the record's chart by its own axis.
 import test_tabs { BrowserTab, css }
-import ./player { numbers, open_with }
+import ./helpers/player { numbers, open_with }
 import ./rules/parade { Parade }
 import ./rules/record { Record }
 import ./rules/samples { a, b, c, flawless }

@@ -1,5 +1,5 @@
 import test_tabs { BrowserTab, css }
-import ./player {
+import ./helpers/player {
   line_end, march_on, marker_at, middle, nose_bearing, nose_offset, numbers, open_parade, pick,
   slider, spectator_at, watched_number,
 }

@@ -1,5 +1,5 @@
 import test_tabs { css }
-import ./player {
+import ./helpers/player {
   Note, face_in, finish, march_on, numbers, open_parade, open_still_tab, pick, play_parade,
   wait_for_pause, watched_number,
 }

@@ -1,5 +1,7 @@
 import test_tabs { BrowserTab, css, open_tab }
-import ./player { face_in, march_on, open_parade, pick, skip_to, wait_for_pause, watched_number }
+import ./helpers/player {
+  face_in, march_on, open_parade, pick, skip_to, wait_for_pause, watched_number,
+}
 
 with test_tabs
 

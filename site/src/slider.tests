@@ -1,10 +1,10 @@
 // Turns the mayor's head by hand, in the samples' parade A.
 import test_tabs { BrowserTab, css, open_blank_tab, open_tab, wait }
-import ./model/reach { Reach }
-import ./player {
+import ./helpers/player {
   all_saved, face_in, line_end, marker_at, nose_bearing, nose_offset, open_still_tab, play_to,
   skip_into, skip_to, slider, wait_for_pause, watched_number,
 }
+import ./model/reach { Reach }
 import ./rules/bookmark { Bookmark }
 import ./rules/parade { Parade }
 import ./rules/samples { a }

@@ -1,7 +1,7 @@
 // site/slow/slider_paint.sh runs this, since it would take site/test/paint.sh over a minute.
 import test_tabs { browser_only }
-import ./paint { Screenshots, paints_a_whole_pupil }
-import ./player { open_still_parade, skip_to, slider }
+import ./helpers/pixels { Screenshots, paints_a_whole_pupil }
+import ./helpers/player { open_still_parade, skip_to, slider }
 import ./rules/bookmark { Bookmark }
 
 with test_tabs

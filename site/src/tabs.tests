@@ -1,8 +1,8 @@
 // Two tabs finish, forget and reload at random as storage fills and empties, against a plain model.
 import random { Rng }
 import test_tabs { BrowserTab, css, open_tab }
-import ./player { wait_for_pause }
-import ./record { rows }
+import ./helpers/player { wait_for_pause }
+import ./helpers/readings { rows }
 
 with test_tabs
 

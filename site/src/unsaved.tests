@@ -1,7 +1,7 @@
 // What becomes of a parade that's finished while storage is full.
 import test_tabs { BrowserTab, css }
-import ./player { all_saved, finish, open_still_tab, open_with, play_on, skip_into }
-import ./record { row_a, row_b, row_c, rows, verdict }
+import ./helpers/player { all_saved, finish, open_still_tab, open_with, play_on, skip_into }
+import ./helpers/readings { row_a, row_b, row_c, rows, verdict }
 import ./rules/samples { a, b, c }
 
 with test_tabs

@@ -1,9 +1,9 @@
 // A player for page tests, who knows nothing but what's drawn.
 import json
 import test_tabs { BrowserTab, becomes_true, css, open_tab }
-import ./model/outline { Outline, Point }
-import ./rules/bookmark { Bookmark }
-import ./rules/scores { Score }
+import ../model/outline { Outline, Point }
+import ../rules/bookmark { Bookmark }
+import ../rules/scores { Score }
 
 pub const slider = "Turn his head. His gaze won’t budge."
 

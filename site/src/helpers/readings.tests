@@ -1,0 +1,21 @@
+// Reads back what a result and the record say.
+import test_tabs { BrowserTab, css }
+
+// What a result or the record says, but for the sentence.
+pub fn verdict(tab: BrowserTab) -> Text {
+  tab.texts(css(".summary :is(.eyebrow, h2, h3, strong, span)")).join(" | ")
+}
+
+// The record's list, with the latest first. A row has what was found, the pull and the headline.
+pub fn rows(tab: BrowserTab) -> List<Text> {
+  List.filled_by(tab.count(css(".record tbody tr")), i => {
+    cells = tab.texts(css("tbody tr:nth-child({i + 1}) > :nth-child(n + 2):nth-child(-n + 4)"))
+    cells.filter(cell => not cell.is_empty()).join(" | ")
+  })
+}
+
+// The rows of the parades in rules/samples.tests.
+pub const row_a = "13 of 24 | 15%, give or take 15 | Too scattered to call"
+pub const row_b = "18 of 24 | 11%, give or take 16 | Too scattered to call"
+pub const row_c = "10 of 24 | 9%, give or take 15 | Too scattered to call"
+pub const row_d = "10 of 24 | 15%, give or take 12 | A gentle tug"
