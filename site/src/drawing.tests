@@ -1,11 +1,10 @@
 // The model's tests try every face at every pause. These check that the page draws that model.
 import test_tabs { BoundingBox, BrowserTab, css, open_tab }
-import ./helpers/player { corners, open_still_parade, skip_to }
+import ./helpers/player { after, corners, open_still_parade, skip_to }
 import ./model/eye { Eye }
 import ./model/figure { Figure }
 import ./model/outline { Point }
 import ./model/pose { Pose }
-import ./rules/bookmark { Bookmark }
 import ./rules/parade { Parade }
 
 with test_tabs
@@ -36,7 +35,7 @@ test "each pause draws its own head's eyes, under nothing but its brows, mustach
   dealt = Parade(5)
   tab = open_tab("/")
   for round, pause in dealt.pauses {
-    skip_to(tab, Bookmark { seed: 5, picks: List.filled(round, 0), has_moved_on: true })
+    skip_to(tab, after(round, seed: 5))
     model = Figure(dealt.heads[round / 4], Pose.at(pause))
     expect_eye(tab, ".stage .far-eye", model.far_eye)
     expect_eye(tab, ".stage .far-eye + .near-eye", model.near_eye)

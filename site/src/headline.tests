@@ -1,15 +1,13 @@
 // Reads the result back for given picks, all on the parade with seed 5.
 import test_tabs { css, open_tab }
-import ./helpers/player { skip_to }
-import ./rules/bookmark { Bookmark }
+import ./helpers/player { skip_into }
+import ./rules/samples { played }
 
 with test_tabs
 
-// Each digit is the number that a spectator wears, in the order of the pauses.
 fn result_of(digits: Str) -> List<Text> {
-  picks = digits.bytes.filter_map(digit => digit.to_digit(10)).map(number => Int(number) - 1)
   tab = open_tab("/")
-  skip_to(tab, Bookmark { seed: 5, picks, has_moved_on: true })
+  skip_into(tab, played(5, digits), 24)
   tab.texts(css(".summary :is(.eyebrow, h2, strong, span, .meaning)"))
 }
 

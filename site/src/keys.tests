@@ -1,14 +1,10 @@
 // Tries the keys wherever the focus can be, since each step of the game moves it.
 import test_tabs { BrowserTab, css }
-import ./helpers/player { open_still_parade, open_with, skip_to }
+import ./helpers/player { after, open_still_parade, open_with, skip_to }
 import ./rules/bookmark { Bookmark }
 import ./rules/samples { a, b }
 
 with test_tabs
-
-fn after(picks: Size, has_moved_on: Bool) -> Bookmark {
-  Bookmark { seed: 1, picks: List.filled(picks, 2), has_moved_on }
-}
 
 // Presses a key, which repeats this many times before it's let go, and returns what then shows.
 fn screen_after(tab: BrowserTab, place: Bookmark, control: Str, key: Str, repeats: Int) -> Text {
@@ -23,14 +19,14 @@ fn screen_after(tab: BrowserTab, place: Bookmark, control: Str, key: Str, repeat
 test "holding a key does just what one press of it does, at every step of the game" {
   set_time_limit(120s)
   (place, control) = each(
-    (after(0, false), "Start the parade"),
-    (after(0, true), css(".spectator", text: "2")),
-    (after(1, false), "March on"),
-    (after(1, false), css("input")),
-    (after(1, false), "Start over"),
-    (after(23, true), css(".spectator", text: "2")),
-    (after(24, false), "See your chart"),
-    (after(24, true), "Another parade"),
+    (after(0, has_moved_on: false), "Start the parade"),
+    (after(0), css(".spectator", text: "2")),
+    (after(1, has_moved_on: false), "March on"),
+    (after(1, has_moved_on: false), css("input")),
+    (after(1, has_moved_on: false), "Start over"),
+    (after(23), css(".spectator", text: "2")),
+    (after(24, has_moved_on: false), "See your chart"),
+    (after(24), "Another parade"),
   )
 
   tab = open_still_parade(1280, 800)

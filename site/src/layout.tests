@@ -1,18 +1,13 @@
 // Measures where things are, in windows of many sizes.
-import json
-import test_tabs { BrowserTab, css, open_blank_tab }
+import test_tabs { BrowserTab, css }
 import ./helpers/player {
-  finish, open_still_parade, open_with, play_to, skip_into, skip_to, slider,
+  after, finish, open_replay, open_still_parade, open_still_tab, open_with, skip_into, skip_to,
+  slider,
 }
-import ./rules/bookmark { Bookmark }
 import ./rules/samples { a, b, c, d, played }
 import ./rules/scores { Score }
 
 with test_tabs
-
-fn after(picks: Size) -> Bookmark {
-  Bookmark { seed: 5, picks: List.filled(picks, 0), has_moved_on: true }
-}
 
 // Whether a part of the dialog is cut off by neither the dialog's edges nor the window's.
 fn is_in_view(tab: BrowserTab, part: Str, window_height: Int) -> Bool {
@@ -81,11 +76,8 @@ test "at pause 18, Band is on the same row as Start over, and the page doesn't s
 // A touch screen gets larger buttons, and a tall window a wider row of flags.
 test "from 320 pixels up, the title and both buttons share a row, and nothing overlaps or spills" {
   set_time_limit(120s)
-  tab = open_blank_tab()
-  (is_touched, height) = (each(false, true), each(375, 800))
-  if is_touched { tab.add_touch_screen() }
-  tab.set_reduced_motion(true)
-  tab.visit("/")
+  tab = open_still_tab(is_touched: each(false, true))
+  height = each(375, 800)
   skip_to(tab, after(17))
   for width in 320..=1280 by 8 {
     tab.resize(width, height)
@@ -138,11 +130,7 @@ test "an opened parade's name is above its score, and both are in view with the 
 
 test "from 320 pixels up, the record never scrolls sideways, and nor does its list" {
   set_time_limit(120s)
-  tab = open_blank_tab()
-  if each(false, true) { tab.add_touch_screen() }
-  tab.set_reduced_motion(true)
-  tab.visit("/")
-  tab.store(:local, "scores", json.encode(full_record))
+  tab = open_with(full_record, is_touched: each(false, true))
   if each(false, true) { finish_unsaved(tab) }
   tab.click("Your record")
   for width in 320..=1280 by 8 {
@@ -178,11 +166,7 @@ test "Not saved is in view with a result's score and headline, in any window" {
 
 test "at 360 wide the result is under 3,500 long, and no phone cuts off a fact about a pause" {
   set_time_limit(120s)
-  tab = open_blank_tab()
-  if each(false, true) { tab.add_touch_screen() }
-  tab.set_reduced_motion(true)
-  tab.visit("/")
-  tab.store(:local, "scores", json.encode([c, b]))
+  tab = open_with([c, b], is_touched: each(false, true))
 
   // Following the nose gets the longest words in the most rows.
   finish(tab, each(a, played(5, "44521215 25316167 92178273")))
@@ -224,11 +208,8 @@ test "the plan's numbers take a tap just where they're 24 pixels apart, and the 
     (16, 1280, 800, true),
   )
 
-  tab = open_blank_tab()
-  tab.add_touch_screen()
-  tab.set_reduced_motion(true)
+  tab = open_still_tab(is_touched: true)
   tab.resize(width, height)
-  tab.visit("/")
   skip_to(tab, after(round))
   expect (marker_gap(tab) >= 24.0) == has_room
 
@@ -242,18 +223,9 @@ test "the plan's numbers take a tap just where they're 24 pixels apart, and the 
   }
 }
 
-fn open_replay(is_touched: Bool, pause: Int) -> BrowserTab {
-  tab = open_blank_tab()
-  if is_touched { tab.add_touch_screen() }
-  tab.set_reduced_motion(true)
-  tab.visit("/")
-  play_to(tab, a, pause)
-  tab
-}
-
 test "a round is no taller than it was before the slider had a reading" {
   set_time_limit(120s)
-  tab = open_replay(false, 14)
+  tab = open_replay(14)
 
   // The page's height and the plan's, as measured then.
   for (width, height, page, plan) in [
@@ -271,7 +243,7 @@ test "a round is no taller than it was before the slider had a reading" {
 
 test "from 320 pixels up, the reading fits beside the slider, and doesn't change its length" {
   set_time_limit(120s)
-  tab = open_replay(each(false, true), 14)
+  tab = open_replay(14, is_touched: each(false, true))
   height = each(375, 800)
   for width in [320, 344, 360, 390, 480, 568, 667, 844, 896, 1280] {
     tab.resize(width, height)
@@ -289,7 +261,7 @@ test "from 320 pixels up, the reading fits beside the slider, and doesn't change
 
 test "the note at a short end of the slider moves nothing, at every eighth width from 320 up" {
   set_time_limit(120s)
-  tab = open_replay(false, 1)
+  tab = open_replay(1)
   var sizes = List<List<F64>>()
   for key in ["home", "end"] {
     tab.press_in(slider, key)

@@ -1,21 +1,14 @@
 // Turns the mayor's head by hand, in the samples' parade A.
-import test_tabs { BrowserTab, css, open_blank_tab, open_tab, wait }
+import test_tabs { BrowserTab, css, open_tab, wait }
 import ./helpers/player {
-  all_saved, face_in, line_end, marker_at, nose_bearing, nose_offset, open_still_tab, play_to,
-  skip_into, skip_to, slider, wait_for_pause, watched_number,
+  after, all_saved, face_in, line_end, marker_at, nose_bearing, nose_offset, open_replay,
+  open_still_tab, play_to, skip_into, skip_to, slider, wait_for_pause, watched_number,
 }
 import ./model/reach { Reach }
-import ./rules/bookmark { Bookmark }
 import ./rules/parade { Parade }
 import ./rules/samples { a }
 
 with test_tabs
-
-fn open_at(pause: Int) -> BrowserTab {
-  tab = open_still_tab()
-  play_to(tab, a, pause)
-  tab
-}
 
 // What's shown beside the slider, which is also what a screen reader hears.
 fn reading(tab: BrowserTab) -> Text {
@@ -37,11 +30,7 @@ fn expect_pose(tab: BrowserTab, turn: Int, number: Int) {
 test "a mouse or a finger drags him to 45° left, and the words still tell of the pause" {
   set_time_limit(120s)
   is_touched = each(false, true)
-  tab = open_blank_tab()
-  if is_touched { tab.add_touch_screen() }
-  tab.set_reduced_motion(true)
-  tab.visit("/")
-  play_to(tab, a, 1)
+  tab = open_replay(1, is_touched: is_touched)
   expect reading(tab) == "10° right"
   (news, marker) = (tab.texts(css(".news > *")), tab.bounding_box(css(".seen")))
   track = tab.bounding_box(slider)
@@ -64,7 +53,7 @@ test "a mouse or a finger drags him to 45° left, and the words still tell of th
 }
 
 test "the arrows turn him a degree at a time, and no further than 45°" {
-  tab = open_at(3)
+  tab = open_replay(3)
   expect reading(tab) == "25° right"
   for turn in 26..=30 {
     tab.press_in(slider, "right")
@@ -80,7 +69,7 @@ test "the arrows turn him a degree at a time, and no further than 45°" {
 }
 
 test "Home and End go to 45° each way, and halfway between is 0°" {
-  tab = open_at(14)
+  tab = open_replay(14)
   expect reading(tab) == "25° left"
   for (key, words, turn) in [("home", "45° left", -45), ("end", "45° right", 45)] {
     tab.press_in(slider, key)
@@ -107,7 +96,7 @@ test "an end of the slider stops short where going on would leave no pupil whole
     (3, 5, ("home", "left", "right", "end"), "30° left", -30),
   )
 
-  tab = open_at(pause)
+  tab = open_replay(pause)
   expect note(tab) is none
   for key in [end, onward] {
     tab.press_in(slider, key)
@@ -123,7 +112,7 @@ test "an end of the slider stops short where going on would leave no pupil whole
 
 test "a slider that starts at a short end keeps its prompt until it's pushed, and then says why" {
   tab = open_still_tab()
-  skip_to(tab, Bookmark { seed: 506, picks: [], has_moved_on: true })
+  skip_to(tab, after(0, seed: 506))
   tab.press("1")
   expect reading(tab) == "25° right" and note(tab) is none
   tab.press_in(slider, each("right", "end"))
@@ -134,7 +123,7 @@ test "a slider that starts at a short end keeps its prompt until it's pushed, an
 
 test "a push doesn't carry over to a later pause that starts at a short end" {
   tab = open_still_tab()
-  skip_to(tab, Bookmark { seed: 202, picks: [0], has_moved_on: false })
+  skip_to(tab, after(1, has_moved_on: false, seed: 202))
   for key in ["end", "enter"] { tab.press_in(slider, key) }
   tab.press("1")
   expect reading(tab) == "25° left" and note(tab) is none
@@ -189,7 +178,7 @@ test "however it's pushed, and wherever it starts, the note shows just at a shor
     each((506, 0, 1, 25), (866, 0, -1, -25), (5, 2, -1, -30), (5, 2, 1, 45))
   tab = open_still_tab()
   for how in pushes {
-    skip_to(tab, Bookmark { seed, picks: List.filled(round + 1, 0), has_moved_on: false })
+    skip_to(tab, after(round + 1, has_moved_on: false, seed: seed))
 
     // Passing over it, or through it, isn't a push.
     tab.hover(slider)
@@ -256,7 +245,7 @@ test "the old head leaves as it was left, and the new one doesn't take over its 
 }
 
 test "turning his head saves nothing, and a reload puts it back" {
-  tab = open_at(16)
+  tab = open_replay(16)
   before = (tab.screen(), all_saved(tab))
   tab.type(slider, "-40")
   expect reading(tab) == "40° left" and all_saved(tab) == before.1
@@ -266,7 +255,7 @@ test "turning his head saves nothing, and a reload puts it back" {
 }
 
 test "turning his head at the last pause changes neither the result nor its replay" {
-  tab = open_at(24)
+  tab = open_replay(24)
   before = all_saved(tab)
   tab.press_in(slider, "home")
   expect reading(tab) == "45° left" and all_saved(tab) == before

@@ -1,8 +1,7 @@
 // site/slow/slider_paint.sh runs this, since it would take site/test/paint.sh over a minute.
 import test_tabs { browser_only }
 import ./helpers/pixels { Screenshots, paints_a_whole_pupil }
-import ./helpers/player { open_still_parade, skip_to, slider }
-import ./rules/bookmark { Bookmark }
+import ./helpers/player { after, open_still_parade, skip_to, slider }
 
 with test_tabs
 with Screenshots = process("../host/screenshots.mjs")
@@ -13,7 +12,7 @@ test "a whole pupil is painted at both ends of the slider, at every pause of a p
   (width, height) = each((1280, 800), (390, 700))
   key = each("home", "end")
   tab = open_still_parade(width, height)
-  skip_to(tab, Bookmark { seed: 5, picks: [], has_moved_on: true })
+  skip_to(tab, after(0))
   for _ in 0..24 {
     tab.press("1")
     tab.press_in(slider, key)

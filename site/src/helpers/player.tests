@@ -1,8 +1,9 @@
 // A player for page tests, who knows nothing but what's drawn.
 import json
-import test_tabs { BrowserTab, becomes_true, css, open_tab }
+import test_tabs { BrowserTab, becomes_true, css, open_blank_tab, open_tab }
 import ../model/outline { Outline, Point }
 import ../rules/bookmark { Bookmark }
+import ../rules/samples
 import ../rules/scores { Score }
 
 pub const slider = "Turn his head. His gaze won’t budge."
@@ -16,12 +17,38 @@ pub fn open_parade() -> BrowserTab {
 }
 
 // With less motion there are no marches, so a whole parade is quick.
-pub fn open_still_parade(width: Int, height: Int) -> BrowserTab {
-  tab = open_tab("/")
-  tab.resize(width, height)
+pub fn open_still_tab(is_touched: Bool = false) -> BrowserTab {
+  tab = open_blank_tab()
+  if is_touched { tab.add_touch_screen() }
   tab.set_reduced_motion(true)
+  tab.visit("/")
+  tab
+}
+
+pub fn open_still_parade(width: Int, height: Int) -> BrowserTab {
+  tab = open_still_tab()
+  tab.resize(width, height)
   tab.click("Start the parade")
   tab
+}
+
+// Opens the welcome screen in a browser that remembers these results, with the latest first.
+pub fn open_with(scores: [Score], is_touched: Bool = false) -> BrowserTab {
+  tab = open_still_tab(is_touched: is_touched)
+  tab.store(:local, "scores", json.encode(scores))
+  tab
+}
+
+// Opens the replay of one of parade A's pauses.
+pub fn open_replay(pause: Int, is_touched: Bool = false) -> BrowserTab {
+  tab = open_still_tab(is_touched: is_touched)
+  play_to(tab, samples.a, pause)
+  tab
+}
+
+// A place in a parade, for tests in which the earlier picks don't matter. They're all spectator 1.
+pub fn after(picks: Size, has_moved_on: Bool = true, seed: Int = 5) -> Bookmark {
+  Bookmark { seed, picks: List.filled(picks, 0), has_moved_on }
 }
 
 pub fn skip_to(tab: BrowserTab, bookmark: Bookmark) {
@@ -29,22 +56,10 @@ pub fn skip_to(tab: BrowserTab, bookmark: Bookmark) {
   tab.reload()
 }
 
-pub fn open_still_tab() -> BrowserTab {
-  tab = open_tab("/")
-  tab.set_reduced_motion(true)
-  tab
-}
-
-// Opens the welcome screen in a browser that remembers these results, with the latest first.
-pub fn open_with(scores: [Score]) -> BrowserTab {
-  tab = open_still_tab()
-  tab.store(:local, "scores", json.encode(scores))
-  tab
-}
-
 fn picks_of(score: Score) -> List<Int> { score.picks else panic("an old result can't be played") }
 
-// Goes to a round of this result's parade, where the mayor is waiting for the pick.
+// Goes to a round of this result's parade, where the mayor is waiting for the pick. Rounds are
+// numbered from 0, and 24 is the result.
 pub fn skip_into(tab: BrowserTab, score: Score, round: Int) {
   skip_to(tab, Bookmark { seed: score.seed, picks: picks_of(score)[..round], has_moved_on: true })
 }
