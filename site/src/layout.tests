@@ -1,7 +1,7 @@
 // Measures where things are, in windows of many sizes.
 import test_tabs { BrowserTab, css }
 import ./helpers/player {
-  after, finish, open_replay, open_still_parade, open_still_tab, open_with, skip_into, skip_to,
+  after, finish, finish_unsaved, open_replay, open_still_parade, open_still_tab, open_with, skip_to,
   slider,
 }
 import ./rules/samples { a, b, c, d, played }
@@ -94,6 +94,8 @@ test "from 320 pixels up, the title and both buttons share a row, and nothing ov
   }
 }
 
+const all_ones = played(1, "1".repeat(24))
+
 // The first of these has the widest figures.
 const full_record = [
   played(5, "11155551 71771711 19191919"),
@@ -131,7 +133,7 @@ test "an opened parade's name is above its score, and both are in view with the 
 test "from 320 pixels up, the record never scrolls sideways, and nor does its list" {
   set_time_limit(120s)
   tab = open_with(full_record, is_touched: each(false, true))
-  if each(false, true) { finish_unsaved(tab) }
+  if each(false, true) { finish_unsaved(tab, all_ones) }
   tab.click("Your record")
   for width in 320..=1280 by 8 {
     tab.resize(width, 700)
@@ -141,19 +143,12 @@ test "from 320 pixels up, the record never scrolls sideways, and nor does its li
   }
 }
 
-fn finish_unsaved(tab: BrowserTab) {
-  skip_into(tab, played(1, "1".repeat(24)), 23)
-  tab.set_storage_full(true)
-  for key in ["1", "enter"] { tab.press(key) }
-  expect tab.is_visible("Not saved")
-}
-
 test "Not saved is in view with a result's score and headline, in any window" {
   set_time_limit(120s)
   (width, height) = each(windows)
   tab = open_with(full_record)
   tab.resize(width, height)
-  finish_unsaved(tab)
+  finish_unsaved(tab, all_ones)
   for is_opened in [false, true] {
     if is_opened {
       for button in ["Your record", "Open Parade 6"] { tab.click(button) }

@@ -1,6 +1,8 @@
 import test_tabs { BrowserTab, css }
-import ./helpers/player { all_saved, finish, open_still_tab, open_with, play_on, skip_into }
-import ./helpers/readings { row_a, row_b, row_c, row_d, rows, verdict }
+import ./helpers/player {
+  all_saved, finish, finish_unsaved, open_still_tab, open_with, play_on, skip_into,
+}
+import ./helpers/readings { row_a, row_b, row_c, row_d, row_flawless, rows, verdict }
 import ./rules/samples { a, b, c, d, flawless, played }
 import ./rules/scores { Score }
 
@@ -49,8 +51,7 @@ test "three scattered parades add up to a gentle tug, and the seventh pushes out
   expect verdict(tab)
     == "Over 6 parades, you found 110 of 144 | A gentle tug | 6% | nose pull, give or take 4"
 
-  no_miss = "24 of 24 | 0%, give or take 0 | Nose-proof"
-  expect rows(tab) == [no_miss, no_miss, no_miss, row_d, row_c, row_b]
+  expect rows(tab) == [row_flawless, row_flawless, row_flawless, row_d, row_c, row_b]
 }
 
 test "a different habit in each parade isn't blamed on the nose" {
@@ -82,9 +83,7 @@ test "a result whose picks are damaged isn't counted, and a whole one goes by it
 test "a record that can't be read or saved doesn't stop the next parade from being shown" {
   tab = open_still_tab()
   tab.store(:local, "scores", "[oops")
-  skip_into(tab, a, 23)
-  tab.set_storage_full(each(false, true))
-  play_on(tab, a, 23)
+  if each(false, true) { finish_unsaved(tab, a) } else { finish(tab, a) }
   tab.click("Your record")
   expect rows(tab) == [row_a]
 }
@@ -225,9 +224,7 @@ test "Forget removes the parade that was asked about, even if another tab moves 
 test "when storage refuses every save, only what's gone for good leaves the list" {
   set_time_limit(120s)
   tab = open_with([b, a])
-  skip_into(tab, c, 23)
-  tab.set_storage_full(true)
-  play_on(tab, c, 23)
+  finish_unsaved(tab, c)
   for button in ["Your record", "Forget Parade 1", "Forget it"] { tab.click(button) }
   expect rows(tab) == [row_c, row_b, row_a] and tab.has_text(css(".toast"), "wasn’t forgotten")
 
@@ -245,9 +242,7 @@ test "when storage refuses every save, only what's gone for good leaves the list
 test "a tab that couldn't save doesn't bring back what another tab has forgotten since" {
   set_time_limit(120s)
   (tab, second) = (open_with([b, a]), open_still_tab())
-  skip_into(tab, c, 23)
-  tab.set_storage_full(true)
-  play_on(tab, c, 23)
+  finish_unsaved(tab, c)
   tab.set_storage_full(false)
   for button in ["Your record", "Forget Parade 1", "Forget it"] { second.click(button) }
   for button in ["Your record", "Forget Parade 2", "Forget it"] { tab.click(button) }
@@ -259,9 +254,7 @@ test "a tab that couldn't save doesn't bring back what another tab has forgotten
 test "once forgetting a parade has made room, the one that didn't fit is saved" {
   set_time_limit(120s)
   tab = open_with([b, a])
-  skip_into(tab, c, 23)
-  tab.set_storage_full(true)
-  play_on(tab, c, 23)
+  finish_unsaved(tab, c)
   tab.set_storage_full(false)
   for button in ["Your record", "Forget Parade 1", "Forget it"] { tab.click(button) }
   second = open_still_tab()

@@ -1,7 +1,10 @@
-import test_tabs { BrowserTab, css, open_tab }
+import test_tabs { css, open_tab }
 import ./helpers/player {
-  face_in, march_on, open_parade, pick, skip_to, wait_for_pause, watched_number,
+  face_in, finish, march_on, open_parade, open_still_tab, pick, play_to, skip_to, wait_for_pause,
+  watched_number,
 }
+import ./helpers/readings { row_a, row_b, row_c, row_d, row_flawless, rows }
+import ./rules/samples { a, b, c, d, flawless }
 
 with test_tabs
 
@@ -32,49 +35,40 @@ test "starting over asks first, even in the middle of a march" {
   expect tab.is_visible("Pause 1 of 24 · 0 right")
 }
 
-// Skips to the last round and plays it. Returns the pull that's shown.
-fn finish_parade(tab: BrowserTab, seed: Int) -> Text {
-  skip_to(tab, Bookmark { seed, picks: List.filled_by(23, i => i % 5) })
-  march_on(tab)
-  pick(tab, 1)
-  tab.press("2")
-  tab.click("See your chart")
-  tab.texts(css(".figure strong"))[0]
-}
-
-// The pulls that the record lists.
-fn listed_pulls(tab: BrowserTab) -> List<Text> {
-  tab.click("Your record")
-  tab.texts(css("tbody tr > :nth-child(3)")).map(text => "{text.cut(',').0}")
-}
-
 test "the record lists each parade once, with the latest first" {
   set_time_limit(120s)
-  tab = open_parade()
-  first = finish_parade(tab, 1)
+  tab = open_still_tab()
+  play_to(tab, a, 24)
+
+  // Neither a second pick at the last replay, nor a reload of the result, adds it again.
+  tab.press("2")
+  tab.click("See your chart")
   tab.reload()
-  expect tab.texts(css(".figure strong")) == [first] and listed_pulls(tab) == [first]
-  second = finish_parade(tab, 2)
-  third = finish_parade(tab, 3)
-  expect first != second
-  expect listed_pulls(tab) == [third, second, first]
+  expect tab.texts(css(".figure strong")) == ["15%"]
+  tab.click("Your record")
+  expect rows(tab) == [row_a]
+  for score in [b, c] { finish(tab, score) }
+  tab.click("Your record")
+  expect rows(tab) == [row_c, row_b, row_a]
 }
 
 // A browser's "Duplicate tab" copies the bookmark.
 test "a parade that's finished in a tab and in its duplicate is listed once" {
   set_time_limit(120s)
-  (tab, duplicate) = (open_parade(), open_parade())
-  first = finish_parade(tab, 1)
-  _ = finish_parade(duplicate, 1)
-  second = finish_parade(tab, 2)
-  expect listed_pulls(tab) == [second, first]
+  (tab, duplicate) = (open_still_tab(), open_still_tab())
+  finish(tab, a)
+  finish(duplicate, a)
+  finish(tab, b)
+  tab.click("Your record")
+  expect rows(tab) == [row_b, row_a]
 }
 
 test "the seventh result pushes out the first, and no other" {
   set_time_limit(120s)
-  tab = open_parade()
-  pulls = List.filled_by(7, seed => finish_parade(tab, seed))
-  expect listed_pulls(tab) == pulls[1..].reversed()
+  tab = open_still_tab()
+  for score in [flawless(1), a, b, flawless(2), c, d, flawless(3)] { finish(tab, score) }
+  tab.click("Your record")
+  expect rows(tab) == [row_flawless, row_d, row_c, row_flawless, row_b, row_a]
 }
 
 test "two tabs that play at once keep their own places, and share their results" {
@@ -93,7 +87,11 @@ test "two tabs that play at once keep their own places, and share their results"
   for tab in tabs { tab.click("See your chart") }
   pulls = tabs.map(tab => tab.texts(css(".figure strong"))[0])
   expect pulls[0] != pulls[1]
-  for tab in tabs { expect listed_pulls(tab) == pulls.reversed() }
+  for tab in tabs {
+    tab.click("Your record")
+    expect rows(tab).size == 2
+    for i, pull in pulls.reversed() { expect rows(tab)[i].contains(" | {pull}, ") }
+  }
 }
 
 test "the game can be played if its storage is damaged or full" {

@@ -1,7 +1,7 @@
 // Two tabs finish, forget and reload at random as storage fills and empties, against a plain model.
-import random { Rng }
+import random
 import test_tabs { BrowserTab, css, open_tab }
-import ./helpers/player { wait_for_pause }
+import ./helpers/player { click_if_there, play_another }
 import ./helpers/readings { rows }
 
 with test_tabs
@@ -41,26 +41,6 @@ fn Model.forget(edit self, tab: Int, index: Int) {
   @save(tab)
 }
 
-fn click_if_there(tab: BrowserTab, button: Str) {
-  if tab.count(css("button", text: button)) > 0 { tab.click(button) }
-}
-
-// Plays a whole parade with no reload, and returns the row that its result should have.
-fn play(tab: BrowserTab, edit rng: Rng) -> Text {
-  for button in ["Back", "Another parade"] { click_if_there(tab, button) }
-  tab.click("Start the parade")
-  for _ in 0..24 {
-    wait_for_pause(tab)
-    tab.press("{rng.below(5) + 1}")
-    tab.press("enter")
-  }
-
-  [found, headline, percent, margin] =
-    tab.texts(css(".summary :is(.eyebrow, h2), .figure > *")) else panic("no result")
-  pull = percent + margin.replace("nose pull", "")
-  "{found.replace("You found ", "")} | {pull} | {headline}"
-}
-
 // This leaves the tab on its record, if it has one.
 fn expect_list(tab: BrowserTab, listed: [Text], unsaved: Int) {
   click_if_there(tab, "Your record")
@@ -79,7 +59,8 @@ test "each tab lists what's saved, under its own unsaved parades, and saves thos
     (tab, count) = (tabs[which], model.listed(which).size)
     match steps[rng.below(steps.size)] {
       :finish => {
-        model.finish(which, play(tab, edit rng))
+        click_if_there(tab, "Back")
+        model.finish(which, play_another(tab, () => rng.below(5) + 1))
         expect tab.is_visible("Not saved") == model.is_full
       }
       :forget if count > 0 => {

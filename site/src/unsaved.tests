@@ -1,6 +1,8 @@
 // What becomes of a parade that's finished while storage is full.
 import test_tabs { BrowserTab, css }
-import ./helpers/player { all_saved, finish, open_still_tab, open_with, play_on, skip_into }
+import ./helpers/player {
+  all_saved, finish, finish_unsaved, open_still_tab, open_with, play_another,
+}
 import ./helpers/readings { row_a, row_b, row_c, rows, verdict }
 import ./rules/samples { a, b, c }
 
@@ -11,23 +13,9 @@ fn names(tab: BrowserTab) -> List<Text> { tab.texts(css(".record tbody tr > :fir
 // A tab that has finished C while storage was full, after A and B. There's room again now.
 fn open_with_c_unsaved() -> BrowserTab {
   tab = open_with([b, a])
-  skip_into(tab, c, 23)
-  tab.set_storage_full(true)
-  play_on(tab, c, 23)
+  finish_unsaved(tab, c)
   tab.set_storage_full(false)
   tab
-}
-
-// Goes from a result to the next one with no reload, and always picks the same number.
-fn play_another(tab: BrowserTab) -> Text {
-  for button in ["Another parade", "Start the parade"] { tab.click(button) }
-  for _ in 0..24 {
-    tab.press("1")
-    tab.press("enter")
-  }
-
-  found = tab.texts(css(".summary .eyebrow"))[0].replace("You found ", "")
-  "{found} | 0%, give or take 0 | {tab.texts(css(".summary h2"))[0]}"
 }
 
 test "a parade that didn't fit says so, in its result and its row, and the others don't" {
@@ -49,8 +37,8 @@ test "after another tab's Forget all, a tab lists just its unsaved parade, and t
   tab.click("Your record")
   expect rows(tab) == [row_c] and names(tab) == ["Parade 1 Not saved"]
   tab.click("Back")
-  new_row = play_another(tab)
-  expect not tab.is_visible("Not saved")
+  new_row = play_another(tab, () => 1)
+  expect new_row.contains(" | 0%, give or take 0 | ") and not tab.is_visible("Not saved")
   tab.click("Your record")
   for _ in 0..2 {
     for one in [tab, second] {
@@ -70,7 +58,7 @@ test "after another tab forgets one parade, a tab with an unsaved one goes on sa
   expect verdict(tab).starts_with("Over 2 parades, you found 28 of 48 |")
   expect tab.texts(css(".figure > *")) == ["10%", "nose pull, give or take 10"]
   tab.click("Back")
-  new_row = play_another(tab)
+  new_row = play_another(tab, () => 1)
   tab.reload()
   tab.click("Your record")
   expect rows(tab) == [new_row, row_c, row_b]
@@ -83,7 +71,7 @@ test "a parade that there's room for is saved, even if an earlier one still does
   // A test's two areas share 5 Mi characters. This leaves room for one result of 80 to 100.
   used = all_saved(tab).sum(text => text?.size else 0)
   tab.store(:local, "filler", "x".repeat((5 << 20) - used - 160))
-  new_row = play_another(tab)
+  new_row = play_another(tab, () => 1)
   expect not tab.is_visible("Not saved")
   tab.click("Your record")
   expect rows(tab) == [row_c, new_row, row_b, row_a] and names(tab)[0] == "Parade 4 Not saved"

@@ -78,9 +78,39 @@ pub fn play_to(tab: BrowserTab, score: Score, pause: Int) {
   tab.press("{picks_of(score)[pause - 1] + 1}")
 }
 
+// Makes just the last pick of this result's parade, and goes to the chart. It begins with a reload.
 pub fn finish(tab: BrowserTab, score: Score) {
   skip_into(tab, score, 23)
   play_on(tab, score, 23)
+}
+
+// Finishes a parade as storage fills up, and leaves it full.
+pub fn finish_unsaved(tab: BrowserTab, score: Score) {
+  skip_into(tab, score, 23)
+  tab.set_storage_full(true)
+  play_on(tab, score, 23)
+  expect tab.is_visible("Not saved")
+}
+
+// Plays a new parade with no reload, which would lose the tab's unsaved ones. It starts at the
+// welcome screen or a result, and returns the row that the record should have for the new result.
+pub fn play_another(tab: BrowserTab, next_number: fn() -> Int) -> Text {
+  click_if_there(tab, "Another parade")
+  tab.click("Start the parade")
+  for _ in 0..24 {
+    wait_for_pause(tab)
+    tab.press("{next_number()}")
+    tab.press("enter")
+  }
+
+  [found, headline, percent, margin] =
+    tab.texts(css(".summary :is(.eyebrow, h2), .figure > *")) else panic("no result")
+  pull = percent + margin.replace("nose pull", "")
+  "{found.replace("You found ", "")} | {pull} | {headline}"
+}
+
+pub fn click_if_there(tab: BrowserTab, button: Str) {
+  if tab.count(css("button", text: button)) > 0 { tab.click(button) }
 }
 
 pub fn all_saved(tab: BrowserTab) -> List<Text?> {

@@ -19,3 +19,4 @@ pub const row_a = "13 of 24 | 15%, give or take 15 | Too scattered to call"
 pub const row_b = "18 of 24 | 11%, give or take 16 | Too scattered to call"
 pub const row_c = "10 of 24 | 9%, give or take 15 | Too scattered to call"
 pub const row_d = "10 of 24 | 15%, give or take 12 | A gentle tug"
+pub const row_flawless = "24 of 24 | 0%, give or take 0 | Nose-proof"
