@@ -143,3 +143,18 @@ test "after each pick, its flag's color and meaning are beside the outcome" {
   expect tab.texts(css("h2 + .flag.lean-{lean}")) == [meaning]
   expect tab.count(css(".flags .lean-{lean}:nth-child({round + 1})")) == 1
 }
+
+test "starting over asks first, even in the middle of a march" {
+  tab = open_parade()
+  pick(tab, 1)
+  tab.click("March on")
+  tab.click("Start over")
+  tab.click("Keep going")
+  expect tab.count(css(".flags [class*=lean]")) == 1
+  tab.click("Start over")
+  tab.click("Leave this parade")
+  tab.reload()
+  tab.click("Start the parade")
+  wait_for_pause(tab)
+  expect tab.is_visible("Pause 1 of 24 · 0 right")
+}

@@ -1,22 +1,15 @@
+// What "Your record" shows, and opening a parade from it. saving/ has how it's kept.
 import test_tabs { BrowserTab, css }
-import ./helpers/player {
-  all_saved, finish, finish_unsaved, open_still_tab, open_with, play_on, skip_into,
+import ./helpers/player { all_saved, finish, open_still_tab, open_with, play_on, skip_into }
+import ./helpers/readings {
+  over_a, result_c, row_a, row_b, row_c, row_d, row_flawless, rows, verdict,
 }
-import ./helpers/readings { row_a, row_b, row_c, row_d, row_flawless, rows, verdict }
-import ./rules/samples { a, b, c, d, flawless, played }
-import ./rules/scores { Score }
+import ./rules/samples { a, b, c, d, flawless, old_results, played }
 
 with test_tabs
 
-const result_c = "You found 10 of 24 | Too scattered to call | 9% | nose pull, give or take 15"
-
-const over_a =
-  "Over 1 parade, you found 13 of 24 | Too scattered to call | 15% | nose pull, give or take 15"
-
 const over_abc =
   "Over 3 parades, you found 41 of 72 | A gentle tug | 12% | nose pull, give or take 8"
-
-const old_results = `[{"seed":100,"percent":22},{"seed":101,"percent":9}]`
 
 test "a record begins with the first parade, and has that parade's own figures" {
   set_time_limit(120s)
@@ -74,20 +67,6 @@ test "results from before the record keep their places, and aren't counted" {
   expect tab.count(css("button", text: "Open")) == 1 and tab.texts(css(".history .mark")) == ["3"]
 }
 
-test "a result whose picks are damaged isn't counted, and a whole one goes by its picks" {
-  tab = open_with([Score { ..b, picks: List.filled(24, 8) }, Score { ..a, percent: 99 }])
-  tab.click("Your record")
-  expect rows(tab) == ["11%, not counted", row_a] and verdict(tab) == over_a
-}
-
-test "a record that can't be read or saved doesn't stop the next parade from being shown" {
-  tab = open_still_tab()
-  tab.store(:local, "scores", "[oops")
-  if each(false, true) { finish_unsaved(tab, a) } else { finish(tab, a) }
-  tab.click("Your record")
-  expect rows(tab) == [row_a]
-}
-
 test "Back, or a reload, returns from the record to the welcome screen or the result" {
   tab = open_with([b, a])
   if each(false, true) { finish(tab, c) }
@@ -99,13 +78,6 @@ test "Back, or a reload, returns from the record to the welcome screen or the re
   tab.click("Your record")
   tab.reload()
   expect tab.screen() == before
-}
-
-// A tab that shows C's result, after A and B.
-fn open_after_c() -> BrowserTab {
-  tab = open_with([b, a])
-  finish(tab, c)
-  tab
 }
 
 test "Open shows a parade's result again, and looking changes nothing that's saved" {
@@ -156,108 +128,4 @@ test "an opened parade shows its name from the list, and keeps it while it's ope
   expect name_and_score(tab) == ["Parade 1", "You found 18 of 24"]
   for button in ["Back", "Back"] { tab.click(button) }
   expect name_and_score(tab) == ["You found 18 of 24"]
-}
-
-test "Forget asks first, removes one parade for good, and leaves its result showing" {
-  set_time_limit(120s)
-  tab = open_after_c()
-  tab.click("Your record")
-  before = (tab.screen(), all_saved(tab))
-  tab.click("Forget Parade 3")
-  tab.click("Keep it")
-  expect (tab.screen(), all_saved(tab)) == before
-
-  tab.click("Forget Parade 3")
-  tab.click("Forget it")
-  expect verdict(tab)
-    == "Over 2 parades, you found 31 of 48 | A gentle tug | 13% | nose pull, give or take 10"
-
-  tab.click("Back")
-  expect verdict(tab) == result_c
-  tab.reload()
-  tab.click("Your record")
-  expect rows(tab) == [row_b, row_a]
-}
-
-test "Forget all asks first, and another tab keeps its place" {
-  set_time_limit(120s)
-  (tab, second) = (open_after_c(), open_still_tab())
-  skip_into(second, d, 9)
-  tab.click("Your record")
-  tab.click("Forget all")
-  tab.click("Keep them")
-  expect rows(tab) == [row_c, row_b, row_a]
-  tab.click("Forget all")
-  tab.click("Forget them")
-  expect tab.is_visible("No parades yet") and tab.texts(css(".record button")) == ["Back"]
-  expect verdict(tab) == "" and second.has_text(css(".progress"), "Pause 10 of 24")
-
-  play_on(second, d, 9)
-  second.click("Your record")
-  expect rows(tab) == [row_d] and rows(second) == [row_d]
-}
-
-test "an old result can be forgotten, and the record's button goes with the last one" {
-  tab = open_still_tab()
-  tab.store(:local, "scores", old_results)
-  for button in ["Your record", "Forget Parade 2", "Forget it"] { tab.click(button) }
-  expect rows(tab) == ["9%, not counted"]
-  for button in ["Forget Parade 1", "Forget it", "Back"] { tab.click(button) }
-  expect tab.texts(css(".panel button")) == ["Start the parade"]
-}
-
-test "Forget removes the parade that was asked about, even if another tab moves it meanwhile" {
-  set_time_limit(120s)
-  (tab, second) = (open_with([c, b, a]), open_still_tab())
-  for button in ["Your record", "Forget Parade 2"] { tab.click(button) }
-  finish(second, d)
-  for button in ["Your record", "Forget Parade 1", "Forget it", "Open Parade 1"] {
-    second.click(button)
-  }
-
-  tab.click("Forget it")
-  expect rows(tab) == [row_d, row_c] and second.is_visible("You found 18 of 24")
-  second.click("Back")
-  expect rows(second) == [row_d, row_c]
-}
-
-test "when storage refuses every save, only what's gone for good leaves the list" {
-  set_time_limit(120s)
-  tab = open_with([b, a])
-  finish_unsaved(tab, c)
-  for button in ["Your record", "Forget Parade 1", "Forget it"] { tab.click(button) }
-  expect rows(tab) == [row_c, row_b, row_a] and tab.has_text(css(".toast"), "wasn’t forgotten")
-
-  // C was never saved, and forgetting them all needs no room.
-  if each(false, true) {
-    for button in ["Forget Parade 3", "Forget it"] { tab.click(button) }
-    expect rows(tab) == [row_b, row_a]
-  }
-
-  for button in ["Forget all", "Forget them"] { tab.press_in(button, "enter") }
-  expect tab.is_visible("No parades yet")
-  expect open_still_tab().texts(css(".panel button")) == ["Start the parade"]
-}
-
-test "a tab that couldn't save doesn't bring back what another tab has forgotten since" {
-  set_time_limit(120s)
-  (tab, second) = (open_with([b, a]), open_still_tab())
-  finish_unsaved(tab, c)
-  tab.set_storage_full(false)
-  for button in ["Your record", "Forget Parade 1", "Forget it"] { second.click(button) }
-  for button in ["Your record", "Forget Parade 2", "Forget it"] { tab.click(button) }
-  second.reload()
-  second.click("Your record")
-  expect rows(second) == [row_b]
-}
-
-test "once forgetting a parade has made room, the one that didn't fit is saved" {
-  set_time_limit(120s)
-  tab = open_with([b, a])
-  finish_unsaved(tab, c)
-  tab.set_storage_full(false)
-  for button in ["Your record", "Forget Parade 1", "Forget it"] { tab.click(button) }
-  second = open_still_tab()
-  second.click("Your record")
-  expect rows(tab) == [row_c, row_b] and rows(second) == [row_c, row_b]
 }

@@ -20,3 +20,9 @@ pub const row_b = "18 of 24 | 11%, give or take 16 | Too scattered to call"
 pub const row_c = "10 of 24 | 9%, give or take 15 | Too scattered to call"
 pub const row_d = "10 of 24 | 15%, give or take 12 | A gentle tug"
 pub const row_flawless = "24 of 24 | 0%, give or take 0 | Nose-proof"
+
+// The verdicts of C's result, and of a record that counts just A.
+pub const result_c = "You found 10 of 24 | Too scattered to call | 9% | nose pull, give or take 15"
+
+pub const over_a =
+  "Over 1 parade, you found 13 of 24 | Too scattered to call | 15% | nose pull, give or take 15"

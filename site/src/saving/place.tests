@@ -1,10 +1,10 @@
+// Each tab keeps its own place in its parade, and a reload comes back to it.
 import test_tabs { css, open_tab }
-import ./helpers/player {
-  face_in, finish, march_on, open_parade, open_still_tab, pick, play_to, skip_to, wait_for_pause,
-  watched_number,
+import ../helpers/player {
+  face_in, march_on, open_parade, pick, skip_to, wait_for_pause, watched_number,
 }
-import ./helpers/readings { row_a, row_b, row_c, row_d, row_flawless, rows }
-import ./rules/samples { a, b, c, d, flawless }
+import ../helpers/readings { rows }
+import ../rules/bookmark { Bookmark }
 
 with test_tabs
 
@@ -18,57 +18,6 @@ test "a reload comes back to the same parade, and gives no second try" {
   tab.reload()
   tab.press("{number}")
   expect tab.screen() == before and tab.is_visible("Pause 2 of 24 · 1 right")
-}
-
-test "starting over asks first, even in the middle of a march" {
-  tab = open_parade()
-  pick(tab, 1)
-  tab.click("March on")
-  tab.click("Start over")
-  tab.click("Keep going")
-  expect tab.count(css(".flags [class*=lean]")) == 1
-  tab.click("Start over")
-  tab.click("Leave this parade")
-  tab.reload()
-  tab.click("Start the parade")
-  wait_for_pause(tab)
-  expect tab.is_visible("Pause 1 of 24 · 0 right")
-}
-
-test "the record lists each parade once, with the latest first" {
-  set_time_limit(120s)
-  tab = open_still_tab()
-  play_to(tab, a, 24)
-
-  // Neither a second pick at the last replay, nor a reload of the result, adds it again.
-  tab.press("2")
-  tab.click("See your chart")
-  tab.reload()
-  expect tab.texts(css(".figure strong")) == ["15%"]
-  tab.click("Your record")
-  expect rows(tab) == [row_a]
-  for score in [b, c] { finish(tab, score) }
-  tab.click("Your record")
-  expect rows(tab) == [row_c, row_b, row_a]
-}
-
-// A browser's "Duplicate tab" copies the bookmark.
-test "a parade that's finished in a tab and in its duplicate is listed once" {
-  set_time_limit(120s)
-  (tab, duplicate) = (open_still_tab(), open_still_tab())
-  finish(tab, a)
-  finish(duplicate, a)
-  finish(tab, b)
-  tab.click("Your record")
-  expect rows(tab) == [row_b, row_a]
-}
-
-test "the seventh result pushes out the first, and no other" {
-  set_time_limit(120s)
-  tab = open_still_tab()
-  for score in [flawless(1), a, b, flawless(2), c, d, flawless(3)] { finish(tab, score) }
-  tab.click("Your record")
-  expect rows(tab) == [row_flawless, row_d, row_c, row_flawless, row_b, row_a]
 }
 
 test "two tabs that play at once keep their own places, and share their results" {

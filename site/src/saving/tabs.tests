@@ -1,8 +1,8 @@
 // Two tabs finish, forget and reload at random as storage fills and empties, against a plain model.
 import random
 import test_tabs { BrowserTab, css, open_tab }
-import ./helpers/player { click_if_there, play_another }
-import ./helpers/readings { rows }
+import ../helpers/player { click_if_there, play_another }
+import ../helpers/readings { rows }
 
 with test_tabs
 

@@ -1,10 +1,10 @@
-// What becomes of a parade that's finished while storage is full.
+// What becomes of a parade that's finished or forgotten while storage is full.
 import test_tabs { BrowserTab, css }
-import ./helpers/player {
+import ../helpers/player {
   all_saved, finish, finish_unsaved, open_still_tab, open_with, play_another,
 }
-import ./helpers/readings { row_a, row_b, row_c, rows, verdict }
-import ./rules/samples { a, b, c }
+import ../helpers/readings { row_a, row_b, row_c, rows, verdict }
+import ../rules/samples { a, b, c }
 
 with test_tabs
 
@@ -99,4 +99,41 @@ test "an unsaved parade that a duplicate of its tab saves, and then forgets, doe
   expect rows(tab) == [row_b, row_a]
   for button in ["Forget Parade 1", "Forget it"] { tab.click(button) }
   expect rows(tab) == [row_b] and rows(duplicate) == [row_b]
+}
+
+test "when storage refuses every save, only what's gone for good leaves the list" {
+  set_time_limit(120s)
+  tab = open_with([b, a])
+  finish_unsaved(tab, c)
+  for button in ["Your record", "Forget Parade 1", "Forget it"] { tab.click(button) }
+  expect rows(tab) == [row_c, row_b, row_a] and tab.has_text(css(".toast"), "wasn’t forgotten")
+
+  // C was never saved, and forgetting them all needs no room.
+  if each(false, true) {
+    for button in ["Forget Parade 3", "Forget it"] { tab.click(button) }
+    expect rows(tab) == [row_b, row_a]
+  }
+
+  for button in ["Forget all", "Forget them"] { tab.press_in(button, "enter") }
+  expect tab.is_visible("No parades yet")
+  expect open_still_tab().texts(css(".panel button")) == ["Start the parade"]
+}
+
+test "a tab that couldn't save doesn't bring back what another tab has forgotten since" {
+  set_time_limit(120s)
+  (tab, second) = (open_with_c_unsaved(), open_still_tab())
+  for button in ["Your record", "Forget Parade 1", "Forget it"] { second.click(button) }
+  for button in ["Your record", "Forget Parade 2", "Forget it"] { tab.click(button) }
+  second.reload()
+  second.click("Your record")
+  expect rows(second) == [row_b]
+}
+
+test "once forgetting a parade has made room, the one that didn't fit is saved" {
+  set_time_limit(120s)
+  tab = open_with_c_unsaved()
+  for button in ["Your record", "Forget Parade 1", "Forget it"] { tab.click(button) }
+  second = open_still_tab()
+  second.click("Your record")
+  expect rows(tab) == [row_c, row_b] and rows(second) == [row_c, row_b]
 }

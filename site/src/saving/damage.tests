@@ -1,9 +1,10 @@
-// What becomes of the record when one of its saved results is damaged.
+// What becomes of the record when what was saved of it is damaged.
 import json
-import test_tabs { BrowserTab, css }
-import ./helpers/player { finish, open_still_tab }
-import ./helpers/readings { row_a, row_c, rows, verdict }
-import ./rules/samples { a, b, c }
+import test_tabs { BrowserTab }
+import ../helpers/player { finish, finish_unsaved, open_still_tab, open_with }
+import ../helpers/readings { over_a, row_a, row_c, rows, verdict }
+import ../rules/samples { a, b, c }
+import ../rules/scores { Score }
 
 with test_tabs
 
@@ -65,4 +66,18 @@ test "Forget all removes every copy that was set aside, and nothing else" {
   tab.store(:local, "theme", "dark")
   for button in ["Your record", "Forget all", "Forget them"] { tab.click(button) }
   expect tab.stored_keys(:local) == ["theme"]
+}
+
+test "a result whose picks are damaged isn't counted, and a whole one goes by its picks" {
+  tab = open_with([Score { ..b, picks: List.filled(24, 8) }, Score { ..a, percent: 99 }])
+  tab.click("Your record")
+  expect rows(tab) == ["11%, not counted", row_a] and verdict(tab) == over_a
+}
+
+test "a record that can't be read or saved doesn't stop the next parade from being shown" {
+  tab = open_still_tab()
+  tab.store(:local, "scores", "[oops")
+  if each(false, true) { finish_unsaved(tab, a) } else { finish(tab, a) }
+  tab.click("Your record")
+  expect rows(tab) == [row_a]
 }
