@@ -1,9 +1,6 @@
+// Playing a parade: the picks, the marches, the band and starting over.
 import test_tabs { css, open_tab, wait }
-import ./helpers/player {
-  march_on, middle, open_parade, open_still_parade, open_still_tab, pick, skip_into, wait_for_pause,
-  watched_number,
-}
-import ./rules/samples
+import ./helpers/player { march_on, middle, open_parade, pick, wait_for_pause, watched_number }
 
 with test_tabs
 
@@ -31,31 +28,6 @@ test "a wrong pick shows who it was, and can't be changed" {
   expect tab.count(css(".picked")) == 0 and tab.is_visible("Pause 2 of 24 · 0 right")
 }
 
-test "the keyboard alone can play, and a number that nobody wears does nothing" {
-  tab = open_tab("/")
-  tab.set_frame_rate(2)
-  tab.press("1")
-  tab.press("enter")
-  wait_for_pause(tab)
-  tab.press("6")
-  expect tab.count(css(".picked")) == 0
-  tab.press("5")
-  expect tab.texts(css(".spectator.picked")) == ["5"] and tab.is_focused("March on")
-  tab.press("enter")
-  wait_for_pause(tab)
-  tab.press_in(css(".spectator", text: "2"), each("enter", "space"))
-  expect tab.texts(css(".spectator.picked")) == ["2"] and tab.is_focused("March on")
-}
-
-test "holding Space on a spectator picks them, and stays for the replay" {
-  tab = open_still_parade(1280, 800)
-  tab.focus(css(".spectator", text: "2"))
-  tab.key_down("space")
-  tab.key_repeat("space")
-  tab.key_up("space")
-  expect tab.texts(css(".spectator.picked")) == ["2"] and tab.count(css(".sight-line")) == 2
-}
-
 test "he moves while he marches, takes no pick until he pauses, and then holds still" {
   tab = open_tab("/")
   tab.set_frame_rate(5)
@@ -81,18 +53,6 @@ test "someone who asks for less motion goes straight from pause to pause" {
   tab.press("1")
   tab.click("March on")
   expect tab.is_visible("Who is he watching?")
-}
-
-test "a whole round fits on the screen" {
-  (width, height) = each((390, 700), (800, 380), (1366, 650))
-  tab = open_parade()
-  tab.resize(width, height)
-  pick(tab, watched_number(tab) % 5 + 1)
-  expect not tab.overflows_horizontally(css("html"))
-  for part in [".stage", ".overhead", ".panel button"] {
-    box = tab.bounding_box(css(part))
-    expect box.y >= 0.0 and box.height >= 44.0 and box.y + box.height <= F64(height)
-  }
 }
 
 test "random clicks, keys and reloads break nothing" {
@@ -126,24 +86,6 @@ test "after four pauses a new mayor is announced, and he's the one who arrives" 
   expect tab.count(css(".stage .mayor-{name.lower_ascii()}")) == 1
 }
 
-test "after each pick, its flag's color and meaning are beside the outcome" {
-  (round, number, lean, meaning) = each(
-    (0, "1", "away", "Pushed against it"),
-    (1, "4", "exact", "Spot on"),
-    (4, "4", "toward", "Pulled with the nose"),
-  )
-
-  tab = open_still_tab()
-  skip_into(tab, samples.a, round)
-  expect tab.count(css(".flag")) == 0
-  tab.press(number)
-
-  // Turning his head by hand doesn't change what the pick was.
-  tab.type(css("input"), each("-25", "25"))
-  expect tab.texts(css("h2 + .flag.lean-{lean}")) == [meaning]
-  expect tab.count(css(".flags .lean-{lean}:nth-child({round + 1})")) == 1
-}
-
 test "starting over asks first, even in the middle of a march" {
   tab = open_parade()
   pick(tab, 1)
@@ -157,4 +99,11 @@ test "starting over asks first, even in the middle of a march" {
   tab.click("Start the parade")
   wait_for_pause(tab)
   expect tab.is_visible("Pause 1 of 24 · 0 right")
+}
+
+test "a spectator can be picked on the plan too" {
+  tab = open_parade()
+  tab.click(css(".marker", text: "4"))
+  tab.click(css(".marker", text: "2"))
+  expect tab.texts(css(".spectator.picked")) == ["4"]
 }

@@ -1,6 +1,6 @@
 // Reads the chart by its own axes, for players whose misses need very different amounts of room.
 import test_tabs { BrowserTab, css, open_tab }
-import ./helpers/player { corners, numbers, skip_to }
+import ./helpers/player { corners, numbers, open_parade, play_parade, skip_to, slope_of }
 import ./model/outline { Point }
 import ./rules/bookmark { Bookmark }
 import ./rules/parade { Parade }
@@ -102,4 +102,39 @@ test "always picking the same end of the crowd reads as 0%, and isn't blamed on 
   tab = open_chart(:picks_the_first)
   expect tab.texts(css(".figure strong")) == ["0%"]
   expect tab.texts(css(".summary h2")) == ["Not the nose’s fault"]
+}
+
+test "the chart puts every dot and the line where its axes say" {
+  set_time_limit(120s)
+  tab = open_parade()
+  notes = play_parade(tab, side => if side > 0 { 2 } else { 0 })
+  expect tab.texts(css(".y-tick")) == ["24° left", "12° left", "0°", "12° right", "24° right"]
+
+  // So a degree of miss is 7 units, and a degree of turn is 9.
+  expect tab.attribute(css(".y-tick", text: "24° right"), "transform") == "translate(-252 -168)"
+  expect tab.attribute(css(".x-tick", text: "20° right"), "transform") == "translate(180 168)"
+  for round, note in notes {
+    expect numbers(tab, "#dot-{round + 1}", "cy")[0].is_near(F64(-7 * note.miss), 0.01)
+    expect numbers(tab, "#dot-{round + 1}", "cx")[0]
+      .is_near(F64(9 * note.turn + 11 * (round / 8 - 1)), 0.01)
+  }
+
+  mean = F64(notes.sum(note => note.miss)) / 24.0
+  expect numbers(tab, ".fit", "y1")[0].is_near(-7.0 * (mean - 28.0 * slope_of(notes)), 0.01)
+  expect numbers(tab, ".fit", "y2")[0].is_near(-7.0 * (mean + 28.0 * slope_of(notes)), 0.01)
+
+  // A level has one pair of twins for each size of turn.
+  var scatter = -8100.0 * slope_of(notes).powi(2)
+  for level in notes.chunks(8) {
+    for size in [10, 15, 20, 25] {
+      swing =
+        level.filter(note => note.turn.abs() == size).sum(note => note.miss * note.turn / size)
+      scatter += F64(swing * swing) / 2.0
+    }
+  }
+
+  margin = 2.201 * (scatter / 11.0).sqrt() / 90.0
+  expect tab.is_visible("nose pull, give or take {(margin * 100.0).to_fixed(0)}")
+  band = numbers(tab, ".band", "points")
+  expect (band[5] - band[3]).is_near(7.0 * 2.0 * 28.0 * margin, 0.01)
 }

@@ -8,6 +8,24 @@ with test_tabs
 const pulled = "Pulled with the nose"
 const pushed = "Pushed against it"
 
+test "after each pick, its flag's color and meaning are beside the outcome" {
+  (round, number, lean, meaning) = each(
+    (0, "1", "away", "Pushed against it"),
+    (1, "4", "exact", "Spot on"),
+    (4, "4", "toward", "Pulled with the nose"),
+  )
+
+  tab = open_still_tab()
+  skip_into(tab, a, round)
+  expect tab.count(css(".flag")) == 0
+  tab.press(number)
+
+  // Turning his head by hand doesn't change what the pick was.
+  tab.type(css("input"), each("-25", "25"))
+  expect tab.texts(css("h2 + .flag.lean-{lean}")) == [meaning]
+  expect tab.count(css(".flags .lean-{lean}:nth-child({round + 1})")) == 1
+}
+
 // He watches spectator 2, at 16° left, and his nose points at 3.
 test "a miss is pulled if it's on the nose's side of his gaze, however far it goes" {
   (number, lean, flag, rest) = each(

@@ -1,10 +1,35 @@
 // Tries the keys wherever the focus can be, since each step of the game moves it.
-import test_tabs { BrowserTab, css }
-import ./helpers/player { after, open_still_parade, open_with, skip_to }
+import test_tabs { BrowserTab, css, open_tab }
+import ./helpers/player { after, open_still_parade, open_with, skip_to, wait_for_pause }
 import ./rules/bookmark { Bookmark }
 import ./rules/samples { a, b }
 
 with test_tabs
+
+test "the keyboard alone can play, and a number that nobody wears does nothing" {
+  tab = open_tab("/")
+  tab.set_frame_rate(2)
+  tab.press("1")
+  tab.press("enter")
+  wait_for_pause(tab)
+  tab.press("6")
+  expect tab.count(css(".picked")) == 0
+  tab.press("5")
+  expect tab.texts(css(".spectator.picked")) == ["5"] and tab.is_focused("March on")
+  tab.press("enter")
+  wait_for_pause(tab)
+  tab.press_in(css(".spectator", text: "2"), each("enter", "space"))
+  expect tab.texts(css(".spectator.picked")) == ["2"] and tab.is_focused("March on")
+}
+
+test "holding Space on a spectator picks them, and stays for the replay" {
+  tab = open_still_parade(1280, 800)
+  tab.focus(css(".spectator", text: "2"))
+  tab.key_down("space")
+  tab.key_repeat("space")
+  tab.key_up("space")
+  expect tab.texts(css(".spectator.picked")) == ["2"] and tab.count(css(".sight-line")) == 2
+}
 
 // Presses a key, which repeats this many times before it's let go, and returns what then shows.
 fn screen_after(tab: BrowserTab, place: Bookmark, control: Str, key: Str, repeats: Int) -> Text {

@@ -1,8 +1,8 @@
 // Measures where things are, in windows of many sizes.
 import test_tabs { BrowserTab, css }
 import ./helpers/player {
-  after, finish, finish_unsaved, open_replay, open_still_parade, open_still_tab, open_with, skip_to,
-  slider,
+  after, finish, finish_unsaved, open_parade, open_replay, open_still_parade, open_still_tab,
+  open_with, pick, skip_to, slider, watched_number,
 }
 import ./rules/samples { a, b, c, d, played }
 import ./rules/scores { Score }
@@ -218,11 +218,23 @@ test "the plan's numbers take a tap just where they're 24 pixels apart, and the 
   }
 }
 
-test "a round is no taller than it was before the slider had a reading" {
+test "a whole round fits on the screen" {
+  (width, height) = each((390, 700), (800, 380), (1366, 650))
+  tab = open_parade()
+  tab.resize(width, height)
+  pick(tab, watched_number(tab) % 5 + 1)
+  expect not tab.overflows_horizontally(css("html"))
+  for part in [".stage", ".overhead", ".panel button"] {
+    box = tab.bounding_box(css(part))
+    expect box.y >= 0.0 and box.height >= 44.0 and box.y + box.height <= F64(height)
+  }
+}
+
+test "on a phone, a round keeps within its height and the plan keeps its size, at any turn" {
   set_time_limit(120s)
   tab = open_replay(14)
 
-  // The page's height and the plan's, as measured then.
+  // Each window, with the most that the page's height may be, and the plan's height.
   for (width, height, page, plan) in [
     (320, 568, 608.22, 170.56), (360, 740, 740.0, 285.2), (667, 375, 375.0, 261.8),
   ] {

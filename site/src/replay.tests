@@ -1,8 +1,10 @@
+// The replay that follows each pick, and the replays that open from a result.
 import test_tabs { BrowserTab, css }
 import ./helpers/player {
-  line_end, march_on, marker_at, middle, nose_bearing, nose_offset, numbers, open_parade, pick,
-  slider, spectator_at, watched_number,
+  face_in, finish, line_end, march_on, marker_at, middle, nose_bearing, nose_offset, numbers,
+  open_parade, open_still_tab, pick, play_parade, spectator_at, watched_number,
 }
+import ./rules/samples
 
 with test_tabs
 
@@ -72,33 +74,37 @@ test "the words under a miss agree with the pictures" {
   }
 }
 
-test "turning his head by hand moves his nose and not his gaze, and doesn't carry over" {
+test "a result's replay steps through the pauses in the order that they came, and doesn't wrap around" {
+  set_time_limit(120s)
   tab = open_parade()
-  number = watched_number(tab)
-  pick(tab, 1)
+  notes = play_parade(tab, side => if side > 0 { -1 } else { 0 })
+  tab.click("Your miss")
+  tab.click("Replay 1")
+  tab.press_in("Next", "shift+tab")
+  tab.press("enter")
+  for round, note in notes {
+    expect tab.texts(css("dialog :is(.eyebrow, .explanation, .seen)"))
+      == ["Pause {round + 1} of 24", note.explanation, "{note.watched}"]
 
-  for turn in [-25, 25, 3] {
-    tab.type(slider, "{turn}")
-    expect nose_bearing(tab) == turn and (nose_offset(tab) < 0.0) == (turn < 0)
-    expect watched_number(tab) == number
+    expect face_in(tab, "dialog") == note.face
+    expect (tab.is_disabled("Previous"), tab.is_disabled("Next")) == (round == 0, round == 23)
+    if round < 23 { tab.click("Next") }
   }
 
-  march_on(tab)
-  pick(tab, 1)
-  expect nose_bearing(tab).abs() >= 10 and tab.value(slider) == "{nose_bearing(tab)}"
-}
-
-test "a spectator can be picked on the plan too" {
-  tab = open_parade()
-  tab.click(css(".marker", text: "4"))
-  tab.click(css(".marker", text: "2"))
-  expect tab.texts(css(".spectator.picked")) == ["4"]
-}
-
-test "Enter marches on after the head has been turned by hand" {
-  tab = open_parade()
-  pick(tab, 1)
-  tab.type(slider, "3")
   tab.press("enter")
-  expect tab.has_text(css(".progress"), "Pause 2 of 24")
+  expect tab.is_focused("Next") and tab.is_visible("Pause 24 of 24")
+  tab.click("Previous")
+  expect tab.is_visible("Pause 23 of 24")
+}
+
+test "holding Enter in a result's replay takes just one step" {
+  tab = open_still_tab()
+  finish(tab, samples.a)
+  for (button, pause) in [("Replay 3", 3), ("Next", 4), ("Its twin", 1)] {
+    tab.focus(button)
+    tab.key_down("enter")
+    tab.key_repeat("enter")
+    tab.key_up("enter")
+    expect tab.is_visible("Pause {pause} of 24")
+  }
 }

@@ -1,8 +1,9 @@
-// Turns the mayor's head by hand, in the samples' parade A.
+// Turns the mayor's head by hand, with the slider in a round's replay.
 import test_tabs { BrowserTab, css, open_tab, wait }
 import ./helpers/player {
-  after, all_saved, face_in, line_end, marker_at, nose_bearing, nose_offset, open_replay,
-  open_still_tab, play_to, skip_into, skip_to, slider, wait_for_pause, watched_number,
+  after, all_saved, face_in, line_end, march_on, marker_at, nose_bearing, nose_offset, open_parade,
+  open_replay, open_still_tab, pick, play_to, skip_into, skip_to, slider, wait_for_pause,
+  watched_number,
 }
 import ./model/reach { Reach }
 import ./rules/parade { Parade }
@@ -110,6 +111,8 @@ test "an end of the slider stops short where going on would leave no pupil whole
   }
 }
 
+// No pause of parade A starts at a short end. The first does with seeds 506 and 866, to the right
+// and to the left, and the second does with seed 202.
 test "a slider that starts at a short end keeps its prompt until it's pushed, and then says why" {
   tab = open_still_tab()
   skip_to(tab, after(0, seed: 506))
@@ -264,4 +267,28 @@ test "turning his head at the last pause changes neither the result nor its repl
   expect tab.texts(css(".figure > *")) == ["15%", "nose pull, give or take 15"]
   tab.click("Replay 24")
   expect nose_bearing(tab) == -10
+}
+
+test "turning his head by hand moves his nose and not his gaze, and doesn't carry over" {
+  tab = open_parade()
+  number = watched_number(tab)
+  pick(tab, 1)
+
+  for turn in [-25, 25, 3] {
+    tab.type(slider, "{turn}")
+    expect nose_bearing(tab) == turn and (nose_offset(tab) < 0.0) == (turn < 0)
+    expect watched_number(tab) == number
+  }
+
+  march_on(tab)
+  pick(tab, 1)
+  expect nose_bearing(tab).abs() >= 10 and tab.value(slider) == "{nose_bearing(tab)}"
+}
+
+test "Enter marches on after the head has been turned by hand" {
+  tab = open_parade()
+  pick(tab, 1)
+  tab.type(slider, "3")
+  tab.press("enter")
+  expect tab.has_text(css(".progress"), "Pause 2 of 24")
 }

@@ -203,6 +203,9 @@ pub data Note {
   face: Text,
 }
 
+// The squares of a parade's turns add up to 6 * (100 + 225 + 400 + 625).
+pub fn slope_of(notes: [Note]) -> F64 { F64(notes.sum(note => note.turn * note.miss)) / 8100.0 }
+
 // Plays through to the chart. `slip` is given the side that the nose is on, as -1 or 1, and says
 // how many places to the right of the watched spectator to pick, as far as the crowd goes.
 pub fn play_parade(tab: BrowserTab, slip: fn(Int) -> Int) -> List<Note> {
