@@ -47,6 +47,17 @@ test "three scattered parades add up to a gentle tug, and the seventh pushes out
   expect rows(tab) == [row_flawless, row_flawless, row_flawless, row_d, row_c, row_b]
 }
 
+test "two scattered parades can add up to nose-proof, and a screen reader hears their chart" {
+  tab = open_with([c, b])
+  tab.click("Your record")
+  expect rows(tab) == [row_c, row_b]
+  expect verdict(tab)
+    == "Over 2 parades, you found 28 of 48 | Nose-proof | 10% | nose pull, give or take 10"
+
+  expect tab.name_of(css(".history svg"))
+    == "Your pulls, oldest first: 11%, 9%. Together, 10%, give or take 10."
+}
+
 test "a different habit in each parade isn't blamed on the nose" {
   tab = open_with([played(6, "5".repeat(24)), played(5, "1".repeat(24))])
   tab.click("Your record")

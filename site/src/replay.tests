@@ -2,7 +2,7 @@
 import test_tabs { BrowserTab, css }
 import ./helpers/player {
   face_in, finish, line_end, march_on, marker_at, middle, nose_bearing, nose_offset, numbers,
-  open_parade, open_still_tab, pick, play_parade, spectator_at, watched_number,
+  open_parade, open_still_tab, pick, play_parade, skip_into, spectator_at, watched_number,
 }
 import ./rules/samples
 
@@ -23,6 +23,14 @@ test "the replay draws both sight lines to the watched spectator, and only after
     expect line_end(tab, ".core + .beam") == (face[0].round(), face[1])
     march_on(tab)
   }
+}
+
+test "a screen reader hears where the sight lines meet, and who was picked" {
+  tab = open_still_tab()
+  skip_into(tab, samples.a, 10)
+  tab.press("3")
+  expect tab.name_of(css(".overhead svg"))
+    == "From above, his sight lines meet at spectator 2. You picked 3."
 }
 
 // How far a point is from the line that runs through an element's two ends.

@@ -1,8 +1,10 @@
 // Plays whole parades, and checks the result against what the player noted down.
 import test_tabs { css }
 import ./helpers/player {
-  Note, face_in, march_on, open_parade, pick, play_parade, slope_of, wait_for_pause, watched_number,
+  Note, face_in, finish, march_on, open_parade, open_still_tab, pick, play_parade, slope_of,
+  wait_for_pause, watched_number,
 }
+import ./rules/samples
 
 with test_tabs
 
@@ -80,4 +82,21 @@ test "the gallery and the table go back over each head and each pause" {
   expect face_in(tab, "dialog") == notes[17].face
   tab.press("escape")
   expect tab.count(css("dialog")) == 0
+}
+
+test "the table sorts misses by their degrees from left to right, and not by their words" {
+  tab = open_still_tab()
+  finish(tab, samples.a)
+  (pauses, misses) = (css("tbody tr > :first-child"), css("tbody tr > :nth-child(4)"))
+  left_to_right = [
+    ("12° left", 5), ("8° left", 3), ("0°", 13), ("6° right", 2), ("8° right", 1),
+  ].flat_map(((miss, count)) => List.filled(count, "{miss}"))
+  furthest_left = [1, 5, 6, 7, 22].map(pause => "Replay {pause}")
+  tab.click("Your miss")
+  expect tab.texts(misses) == left_to_right
+  expect tab.texts(pauses)[..5] == furthest_left and tab.texts(pauses)[23] == "Replay 16"
+  tab.click("Your miss")
+  expect tab.texts(misses) == left_to_right.reversed()
+  expect tab.texts(pauses)[0] == "Replay 16"
+  expect tab.texts(pauses)[19..].sorted() == furthest_left.sorted()
 }

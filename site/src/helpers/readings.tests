@@ -14,6 +14,9 @@ pub fn rows(tab: BrowserTab) -> List<Text> {
   })
 }
 
+// What the list calls each parade, with any mark beside it.
+pub fn names(tab: BrowserTab) -> List<Text> { tab.texts(css(".record tbody tr > :first-child")) }
+
 // The rows of the parades in rules/samples.tests.
 pub const row_a = "13 of 24 | 15%, give or take 15 | Too scattered to call"
 pub const row_b = "18 of 24 | 11%, give or take 16 | Too scattered to call"

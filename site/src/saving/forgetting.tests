@@ -3,6 +3,7 @@ import test_tabs { BrowserTab, css }
 import ../helpers/player { all_saved, finish, open_still_tab, open_with, play_on, skip_into }
 import ../helpers/readings { result_c, row_a, row_b, row_c, row_d, rows, verdict }
 import ../rules/samples { a, b, c, d, old_results }
+import ../rules/scores { Score }
 
 with test_tabs
 
@@ -32,6 +33,19 @@ test "Forget asks first, removes one parade for good, and leaves its result show
   tab.reload()
   tab.click("Your record")
   expect rows(tab) == [row_b, row_a]
+}
+
+test "Forget says which parade it's asking about, and Escape keeps it" {
+  tab = open_with([Score { seed: 100, percent: 22 }, b, a])
+  tab.click("Your record")
+  for (name, pull) in [("Parade 2", "11%, give or take 16"), ("Parade 3", "22%, not counted")] {
+    tab.click("Forget {name}")
+    expect tab.texts(css("dialog :is(h2, p)"))
+      == ["Forget this parade?", "{name} ({pull}) will leave your record for good."]
+
+    tab.press("escape")
+    expect tab.count(css("dialog")) == 0 and rows(tab) == ["22%, not counted", row_b, row_a]
+  }
 }
 
 test "Forget all asks first, and another tab keeps its place" {

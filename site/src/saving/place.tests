@@ -1,10 +1,12 @@
 // Each tab keeps its own place in its parade, and a reload comes back to it.
-import test_tabs { css, open_tab }
+import test_tabs { BrowserTab, css, open_tab }
 import ../helpers/player {
-  face_in, march_on, open_parade, pick, skip_to, wait_for_pause, watched_number,
+  face_in, march_on, open_parade, open_still_tab, pick, play_to, skip_into, skip_to, wait_for_pause,
+  watched_number,
 }
 import ../helpers/readings { rows }
 import ../rules/bookmark { Bookmark }
+import ../rules/samples { a }
 
 with test_tabs
 
@@ -90,4 +92,27 @@ test "a reload keeps the last replay, and then the chart" {
   before = tab.screen()
   tab.reload()
   expect tab.screen() == before and tab.count(css(".chart")) == 1
+}
+
+test "a tab's place is saved under one key of its own, in just this form" {
+  tab = open_still_tab()
+  play_to(tab, a, 1)
+  expect tab.stored_keys(:session) == ["parade"]
+  expect tab.stored(:session, "parade") == `{"seed":5,"picks":[0],"has_moved_on":false}`
+  tab.click("March on")
+  expect tab.stored(:session, "parade") == `{"seed":5,"picks":[0],"has_moved_on":true}`
+}
+
+fn band_button(tab: BrowserTab) -> List<Text> {
+  ["aria-pressed", "data-tip"].filter_map(name => tab.attribute("Band", name))
+}
+
+test "a reload hushes the band, and keeps the place" {
+  tab = open_still_tab()
+  skip_into(tab, a, 3)
+  tab.click("Band")
+  expect band_button(tab) == ["true", "Hush the band"]
+  tab.reload()
+  expect band_button(tab) == ["false", "Strike up the band"]
+  expect tab.is_visible("Pause 4 of 24 · 2 right")
 }

@@ -1,7 +1,7 @@
 // Which results are remembered, while there's room for them.
 import test_tabs { css }
 import ../helpers/player { finish, open_still_tab, play_to }
-import ../helpers/readings { row_a, row_b, row_c, row_d, row_flawless, rows }
+import ../helpers/readings { names, row_a, row_b, row_c, row_d, row_flawless, rows }
 import ../rules/samples { a, b, c, d, flawless }
 
 with test_tabs
@@ -40,4 +40,25 @@ test "the seventh result pushes out the first, and no other" {
   for score in [flawless(1), a, b, flawless(2), c, d, flawless(3)] { finish(tab, score) }
   tab.click("Your record")
   expect rows(tab) == [row_flawless, row_d, row_c, row_flawless, row_b, row_a]
+}
+
+test "a parade counts from its 24th pick, even if you start over at that replay" {
+  set_time_limit(120s)
+  picks = each(23, 24)
+  tab = open_still_tab()
+  play_to(tab, a, picks)
+  for button in ["Start over", "Leave this parade"] { tab.click(button) }
+  expect tab.is_visible("Start the parade") and tab.is_visible("Your record") == (picks == 24)
+  if picks == 24 {
+    tab.click("Your record")
+    expect names(tab) == ["Parade 1"] and rows(tab) == [row_a]
+  }
+}
+
+test "a finished parade is saved under one key that the tabs share, in just this form" {
+  tab = open_still_tab()
+  finish(tab, a)
+  expect tab.stored_keys(:local) == ["scores"]
+  expect tab.stored(:local, "scores")
+    == `[{"seed":5,"percent":15,"picks":[0,3,4,1,3,2,2,3,2,0,1,5,1,2,5,4,8,5,7,8,5,6,1,0]}]`
 }

@@ -1,14 +1,12 @@
 // What becomes of a parade that's finished or forgotten while storage is full.
 import test_tabs { BrowserTab, css }
 import ../helpers/player {
-  all_saved, finish, finish_unsaved, open_still_tab, open_with, play_another,
+  all_saved, finish, finish_unsaved, open_still_tab, open_with, play_another, skip_into,
 }
-import ../helpers/readings { row_a, row_b, row_c, rows, verdict }
+import ../helpers/readings { names, row_a, row_b, row_c, rows, verdict }
 import ../rules/samples { a, b, c }
 
 with test_tabs
-
-fn names(tab: BrowserTab) -> List<Text> { tab.texts(css(".record tbody tr > :first-child")) }
 
 // A tab that has finished C while storage was full, after A and B. There's room again now.
 fn open_with_c_unsaved() -> BrowserTab {
@@ -28,6 +26,25 @@ test "a parade that didn't fit says so, in its result and its row, and the other
   expect tab.is_visible("Not saved")
   for button in ["Back", "Open Parade 2"] { tab.click(button) }
   expect not tab.is_visible("Not saved")
+}
+
+test "a reload takes an unsaved parade out of the record, and still shows its result" {
+  set_time_limit(120s)
+  tab = open_with([b, a])
+  skip_into(tab, c, 23)
+
+  // There's room again in time to save the tab's place, which doesn't save the parade.
+  tab.set_storage_full(true)
+  tab.press("8")
+  tab.set_storage_full(false)
+  tab.click("See your chart")
+  expect tab.is_visible("Not saved")
+  expect tab.texts(css(".so-far")) == ["Your record, over 3 parades: 12%, give or take 8"]
+  tab.reload()
+  expect tab.is_visible("You found 10 of 24") and not tab.is_visible("Not saved")
+  expect tab.texts(css(".so-far")) == ["Your record, over 2 parades: 13%, give or take 10"]
+  tab.click("Your record")
+  expect rows(tab) == [row_b, row_a]
 }
 
 test "after another tab's Forget all, a tab lists just its unsaved parade, and then saves it" {
