@@ -3,6 +3,7 @@ import json
 import storage
 import ./rules/bookmark { Bookmark }
 import ./rules/record { Record }
+import ./rules/salvage
 import ./rules/scores { Score }
 import ./rules/session { Session }
 
@@ -16,7 +17,7 @@ live place =
 live results = storage.slot(
   scores_key,
   List<Score>(),
-  from_text: scores.read_all,
+  from_text: salvage.read_all,
   on.outside_change: count_as_saved(stored()),
 )
 
@@ -74,7 +75,7 @@ fn count_as_saved(kept: [Score]) {
 
 // What's saved at this moment, which the slot may not have heard of yet.
 fn stored() -> List<Score> {
-  scores.read_all(Storage.get(:local, scores_key) else "") else []
+  salvage.read_all(Storage.get(:local, scores_key) else "") else []
 }
 
 // Text that can't be read is set aside, if there's room left for it.
@@ -82,7 +83,7 @@ fn store(kept: [Score]) -> Bool {
   replaced = Storage.get(:local, scores_key)
   text = if kept.is_empty() { none } else { json.encode(kept) }
   if not Storage.set(:local, scores_key, text) { return false }
-  if replaced is some(unread) and scores.read_all(unread) is none {
+  if replaced is some(unread) and salvage.read_all(unread) is none {
     _ = Storage.set(:local, "{scores_key}.unread", unread)
   }
 
