@@ -2,27 +2,18 @@
 import ./fairness { ignores_the_head }
 import ./parade { Parade }
 import ./pull { Pull, drag, is_whole_parade }
-import ./scores { Score, counts, remember }
+import ./scores { Score, counts, is_listed_once_each, latest_six }
 import ./session { Answer, Session }
-
-pub spec fn is_listed_once_each(listed: [Score]) -> Bool {
-  every later in 0..listed.size {
-    every earlier in 0..later { listed[earlier].seed != listed[later].seed }
-  }
-}
 
 // The latest comes first.
 pub type Record { pub readonly listed: List<Score> }
   claim @listed.size <= 6 and is_listed_once_each(@listed)
 
-// Anything may have been saved, so this adds the results again by the ordinary rules.
 pub fn Record.new(saved: [Score]) -> Record {
   claim every score in result.listed { saved.has(score) }
   claim if is_listed_once_each(saved) { result.listed == saved[..min(saved.size, 6)] }
 
-  var listed = List<Score>()
-  for score in reverse saved { remember(edit listed, score) }
-  Record { listed }
+  Record { listed: latest_six(saved) }
 }
 
 // The list and the chart number the parades from the oldest.

@@ -54,6 +54,23 @@ pub fn remember(edit scores: List<Score>, score: Score) {
   scores.truncate(min(scores.size, scores_kept))
 }
 
+pub spec fn is_listed_once_each(listed: [Score]) -> Bool {
+  every later in 0..listed.size {
+    every earlier in 0..later { listed[earlier].seed != listed[later].seed }
+  }
+}
+
+// Anything may have been saved, so this adds the results again by the ordinary rules.
+pub fn latest_six(scores: [Score]) -> List<Score> {
+  claim result.size <= 6 and is_listed_once_each(result)
+  claim every score in result { scores.has(score) }
+  claim if is_listed_once_each(scores) { result == scores[..min(scores.size, 6)] }
+
+  var kept = List<Score>()
+  for score in reverse scores { remember(edit kept, score) }
+  kept
+}
+
 pub fn forget(edit scores: List<Score>, seed: Int) {
   // That parade is gone, and all the others stay, in order.
   claim scores == (old scores).filter(score => score.seed != seed)
