@@ -1,25 +1,15 @@
 // Proves that the measure can't blame the nose for a habit that has nothing to do with it.
-import ./pauses { Pause, is_paired }
-import ./pull { drag, is_whole_parade, measure }
+import ./pauses { is_paired }
+import ./pull { drag, ignores_the_head, is_whole_parade, measure }
 import ./session { Answer, Session }
-
-// The player picked the same person for the same look, however the head was turned.
-pub spec fn ignores_the_head(answers: [Answer]) -> Bool {
-  every a in answers {
-    every b in answers {
-      if a.pause.level == b.pause.level and a.pause.watched == b.pause.watched {
-        a.picked == b.picked
-      }
-    }
-  }
-}
+import ./verdict { Verdict }
 
 // However wrong such a player's picks are, their pull is 0%, and the verdict has no doubt of it.
 pub proof fn ignoring_the_head_scores_zero(session: Session) {
   require session.phase == :finished, ignores_the_head(session.answers)
   claim is_whole_parade(session.answers)
   claim measure(session.answers).percent() == 0 and measure(session.answers).margin_percent() == 0
-  claim measure(session.answers).verdict() is :unmoved | :astray
+  claim Verdict.of(measure(session.answers)) is :unmoved | :astray
 
   a_complete_session_can_be_measured(session)
   ignoring_the_head_gives_no_pull(session)

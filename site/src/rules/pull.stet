@@ -1,59 +1,18 @@
 // Measures how far the head's direction pulled a player's picks. The pull is the slope of the
 // least-squares line through their misses, plotted against the head's turn.
-import ./fairness { ignores_the_head }
 import ./pauses { Turn }
 import ./session { Answer }
 
-// How many degrees to the right of the watched spectator the pick was.
-pub fn miss(answer: Answer) -> Int {
-  claim (result == 0) == answer.is_right()
-  claim (result > 0) == (answer.picked > answer.pause.watched)
-  claim result == (answer.picked - answer.pause.watched) * answer.pause.level.least_gap
-  claim -48 <= result <= 48
-
-  answer.pause.level.bearing(answer.picked) - answer.pause.gaze()
-}
-
-pub table Lean | title: Str {
-  toward       | "Pulled with the nose"
-  exact        | "Spot on"
-  away         | "Pushed against it"
-}
-
-// Whether a pick missed on the side of his gaze that the nose's line is on, or on the other.
-pub fn lean(answer: Answer) -> Lean {
-  // Left to right, his gaze is between the pick and the nose's line just when it pushed away.
-  spec picked = answer.pause.level.bearing(answer.picked)
-  spec gaze = answer.pause.gaze()
-  spec nose = answer.pause.turn
-  claim (result == :exact) == (picked == gaze)
-  claim (result == :away) == (picked < gaze < nose or nose < gaze < picked)
-  claim (result == :toward) == (gaze < min(picked, nose) or max(picked, nose) < gaze)
-
-  if answer.is_right() { return :exact }
-  if (miss(answer) > 0) == (answer.pause.turn > answer.pause.gaze()) { :toward } else { :away }
-}
-
-// Whoever picks the spectator nearest the nose's line, or either of two that are as near, is never
-// told that they pushed against it.
-pub proof fn following_the_nose_is_never_pushing(answer: Answer) {
-  spec level = answer.pause.level
-  spec nose = answer.pause.turn
-  spec is_nearest = every place in 0..level.crowd_size {
-    (level.bearing(answer.picked) - nose).abs() <= (level.bearing(place) - nose).abs()
-  }
-
-  claim if is_nearest { lean(answer).title != "Pushed against it" }
-}
-
 // What one answer adds to the pull. This goes by which way the head is turned from straight ahead,
-// so its sign needn't agree with `lean`.
+// so its sign needn't agree with the pick's flag.
 pub fn drag(answer: Answer) -> Int {
   claim result
     == answer.pause.turn * (answer.picked - answer.pause.watched) * answer.pause.level.least_gap
+
+  // The widest turn is 25°, and the widest miss is 48°.
   claim -1200 <= result <= 1200
 
-  answer.pause.turn * miss(answer)
+  answer.pause.turn * answer.miss()
 }
 
 // How many parades can be measured together.
@@ -75,7 +34,7 @@ pub data Pull {
 // one degree of freedom fewer than there are pairs.
 const critical_t = [2.201, 2.069, 2.030, 2.012, 2.001, 1.994]
 
-// What the squares of a parade's turns add up to.
+// What the squares of a parade's turns add up to. It has six each of 10°, 15°, 20° and 25°.
 const spread = 8100
 
 // A whole parade's turns add up to zero, which makes the sums in `combine` simple.
@@ -88,6 +47,17 @@ pub fn is_whole_parade(answers: [Answer]) -> Bool {
 
 pub fn has_twin(answer: Answer, answers: [Answer]) -> Bool {
   answers.any(other => other.pause == answer.pause.twin())
+}
+
+// The player picked the same person for the same look, however the head was turned.
+pub spec fn ignores_the_head(answers: [Answer]) -> Bool {
+  every a in answers {
+    every b in answers {
+      if a.pause.level == b.pause.level and a.pause.watched == b.pause.watched {
+        a.picked == b.picked
+      }
+    }
+  }
 }
 
 pub fn measure(answers: [Answer]) -> Pull {
@@ -115,7 +85,7 @@ pub fn combine(parades: [List<Answer>]) -> Pull {
     result.margin_percent() == 0
   }
 
-  // No sum can overflow, however wild the picks.
+  // No sum can overflow, however wild the picks. The bounds are those of one parade's totals.
   proof sum_bounds(parades, total_drag, -28800, 28800)
   proof sum_bounds(parades, total_miss, -1152, 1152)
   proof sum_bounds(parades, total_found, 0, 24)
@@ -147,19 +117,22 @@ pub proof fn order_makes_no_difference(first: [List<Answer>], second: [List<Answ
 }
 
 pub fn total_drag(answers: [Answer]) -> Int {
+  // Each of the 24 answers drags by 1200 at most.
   claim if answers.size == 24 { -28800 <= result <= 28800 }
 
   answers.sum(drag)
 }
 
 fn total_miss(answers: [Answer]) -> Int {
+  // Each of the 24 answers misses by 48° at most.
   claim if answers.size == 24 { -1152 <= result <= 1152 }
 
-  answers.sum(miss)
+  answers.sum(Answer.miss)
 }
 
 pub fn total_found(answers: [Answer]) -> Int { answers.count(answer => answer.is_right()) }
 
+// Here and below, `dragged` is the total drag of six parades at most, and 6 * 28800 is 172800.
 fn total_scatter(parades: [List<Answer>], dragged: Int) -> Int {
   proved require 1 <= parades.size <= 6, parades.all(answers => is_whole_parade(answers))
   proved require -172800 <= dragged <= 172800
@@ -173,6 +146,8 @@ fn total_scatter(parades: [List<Answer>], dragged: Int) -> Int {
 // twins share can't move the slope, so it adds no doubt, and only the swing between them counts.
 fn scatter(answers: [Answer], dragged: Int, parades: ParadeCount) -> Int {
   proved require is_whole_parade(answers), -172800 <= dragged <= 172800
+
+  // Each of the 24 answers adds `1 << 48` at most.
   claim 0 <= result <= 24 << 48
   claim if ignores_the_head(answers) and dragged == 0 { result == 0 }
 
@@ -184,17 +159,22 @@ fn scatter(answers: [Answer], dragged: Int, parades: ParadeCount) -> Int {
 // How many degrees further right this pick was than the pick at its twin pause.
 fn swing(answer: Answer, answers: [Answer]) -> Int {
   require has_twin(answer, answers)
+
+  // Each twin misses by 48° at most.
   claim -96 <= result <= 96
   claim if ignores_the_head(answers) and answers.has(answer) { result == 0 }
 
   twin = answers.first_where(other => other.pause == answer.pause.twin())
-  miss(answer) - miss(twin else panic("a whole parade has every pause's twin"))
+  answer.miss() - (twin else panic("a whole parade has every pause's twin")).miss()
 }
 
 // Each twin accounts for half of the swing between them, and the slope explains `slope * turn` of
 // that. To keep the rest whole, it's counted in steps, with `2 * spread * parades` to a degree.
 fn unexplained_squared(swung: Int, turn: Turn, dragged: Int, parades: ParadeCount) -> Int {
   proved require -96 <= swung <= 96, -172800 <= dragged <= 172800
+
+  // There are at most 96 * 8100 * 6 + 2 * 172800 * 25 steps either way. That's under `1 << 24`, so
+  // its square is under `1 << 48`.
   claim 0 <= result <= 1 << 48 and if swung == 0 and dragged == 0 { result == 0 }
 
   steps = swung * spread * parades - 2 * dragged * turn
@@ -234,34 +214,4 @@ pub fn Pull.margin_percent(self) -> Int {
   claim if @margin == 0.0 { result == 0 }
 
   (@margin * 100.0).round().to_int_clamped()
-}
-
-pub type Verdict = led | tugged | unmoved | astray | unclear | pushed
-
-// This goes by the rounded figures, so that it agrees with what the player reads.
-pub fn Pull.verdict(self) -> Verdict {
-  require @margin_percent() >= 0
-
-  // The nose is blamed, or the player is called contrary, only for a pull beyond the margin.
-  claim (result is :led | :tugged) == (@percent() > @margin_percent())
-  claim (result == :pushed) == (@percent() < -@margin_percent())
-  claim if result is :led | :tugged { (result == :led) == (@percent() >= 30) }
-  claim if result is :unmoved | :astray | :unclear {
-    (result == :unclear) == (@percent().abs() + @margin_percent() > 20)
-  }
-
-  claim if result is :unmoved | :astray { (result == :unmoved) == (@found >= 12 * @parades) }
-
-  // The nose is never cleared while the figures leave room for a pull of over 20%, either way.
-  claim if result is :unmoved | :astray {
-    -20 <= @percent() - @margin_percent() and @percent() + @margin_percent() <= 20
-  }
-
-  (percent, margin) = (@percent(), @margin_percent())
-  if -margin <= percent <= margin {
-    if percent.abs() > 20 - margin { return :unclear }
-    return if @found >= @picks() / 2 { :unmoved } else { :astray }
-  }
-
-  if percent < 0 { :pushed } else if percent < 30 { :tugged } else { :led }
 }

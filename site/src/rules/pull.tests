@@ -1,6 +1,7 @@
 import random
 import ./parade { Parade }
 import ./pauses { Pause }
+import ./verdict { Verdict }
 
 fn play(seed: Int, choose: fn(Pause) -> Int) -> List<Answer> {
   Parade(seed).pauses.map(pause => Answer { pause, picked: choose(pause) })
@@ -11,40 +12,27 @@ fn nearest_to(pause: Pause, bearing: Int) -> Int {
   places.min_by(place => (pause.level.bearing(place) - bearing).abs()) else panic("no crowd")
 }
 
-test "a miss leans toward the nose if it's on the nose's side of his gaze" {
-  pause = Pause { level: :street, watched: 3, turn: -15 }
-  answers = [1, 3, 4].map(picked => Answer { pause, picked })
-  expect answers.map(miss) == [-16, 0, 8]
-  expect answers.map(lean) == [:toward, :exact, :away]
-}
-
-test "where he looks further out than his nose, a pick toward it lowers the pull" {
-  pause = Pause { level: :street, watched: 1, turn: -10 }
-  answers = [0, 2].map(picked => Answer { pause, picked })
-  expect answers.map(lean) == [:away, :toward] and answers.map(drag) == [80, -80]
-}
-
 test "perfect picks have no pull" (seed: Int) {
   pull = measure(play(seed, pause => pause.watched))
   expect pull == Pull { parades: 1, dragged: 0, drift: 0.0, margin: 0.0, found: 24 }
-    and pull.verdict() == :unmoved
+    and Verdict.of(pull) == :unmoved
 }
 
 test "always picking the first person has no pull either" (seed: Int) {
   pull = measure(play(seed, _ => 0))
   expect pull.slope() == 0.0 and pull.margin == 0.0
   by_luck = Parade(seed).pauses.count(pause => pause.watched == 0)
-  expect pull.verdict() == if by_luck >= 12 { :unmoved } else { :astray }
+  expect Verdict.of(pull) == if by_luck >= 12 { :unmoved } else { :astray }
 }
 
 test "picking whoever the nose points at is a pull of about 100%" (seed: Int) {
   pull = measure(play(seed, pause => nearest_to(pause, pause.turn)))
-  expect 95 <= pull.percent() <= 105 and pull.verdict() == :led
+  expect 95 <= pull.percent() <= 105 and Verdict.of(pull) == :led
 }
 
 test "a steady pull is found in a player who also favors the middle of the crowd" {
   pull = measure(play(1, pause => nearest_to(pause, (2 * pause.gaze() + pause.turn) / 5)))
-  expect pull.verdict() == :tugged
+  expect Verdict.of(pull) == :tugged
 }
 
 test "the margin reaches a player's average pull in about 95% of parades, whatever their habits" {
@@ -76,55 +64,29 @@ test "the figures match a fit that was worked out by hand" {
   expect pull.margin.is_near(0.03831, 1e-4)
 }
 
-fn verdict_of(slope: F64, margin: F64, found: Int = 12) -> Verdict {
-  dragged = (slope * 8100.0).round().to_int_clamped()
-  Pull { parades: 1, dragged, drift: 0.0, margin, found }.verdict()
-}
-
-expect verdict_of(0.30, 0.10) == :led
-expect verdict_of(0.29, 0.10) == :tugged
-expect verdict_of(0.10, 0.10) == :unmoved
-expect verdict_of(-0.11, 0.10) == :pushed
-expect verdict_of(0.35, 0.40) == :unclear
-expect verdict_of(0.11, 0.10) == :tugged
-expect verdict_of(-0.10, 0.10) == :unmoved
-expect verdict_of(0.0, 0.15) == :unmoved
-expect verdict_of(0.0, 0.20) == :unmoved
-expect verdict_of(0.0, 0.21) == :unclear
-expect verdict_of(0.10, 0.11) == :unclear
-expect verdict_of(-0.10, 0.11) == :unclear
-expect verdict_of(0.044, 0.164) == :unmoved  // The player reads 4 and 16.
-expect verdict_of(0.10, 0.10, found: 11) == :astray
-expect verdict_of(0.35, 0.40, found: 0) == :unclear
-expect verdict_of(0.11, 0.10, found: 0) == :tugged
-expect verdict_of(-0.11, 0.10, found: 0) == :pushed
-
-fn pull_of(parades: ParadeCount, dragged: Int = 0, found: Int = 0) -> Pull {
-  Pull { parades, dragged, drift: 0.0, margin: 0.0, found }
+fn pull_of(parades: ParadeCount, dragged: Int) -> Pull {
+  Pull { parades, dragged, drift: 0.0, margin: 0.0, found: 0 }
 }
 
 test "every half percent rounds away from zero" {
   (parades, sign) = (each(2, 4, 6), each(-1, 1))
   for percent in 0..300 {
     half = 81 * parades * (2 * percent + 1) / 2
-    expect pull_of(parades, dragged: sign * half).percent() == sign * (percent + 1)
-    expect pull_of(parades, dragged: sign * (half - 1)).percent() == sign * percent
+    expect pull_of(parades, sign * half).percent() == sign * (percent + 1)
+    expect pull_of(parades, sign * (half - 1)).percent() == sign * percent
   }
 }
-
-expect pull_of(3, found: 36).verdict() == :unmoved
-expect pull_of(3, found: 35).verdict() == :astray
 
 // The slope and the margin in plain floats. A level has one pair of twins for each size of turn.
 fn plain_fit(parades: [List<Answer>]) -> (F64, F64) {
   all = parades.flat_map(answers => answers)
   squares = F64(all.sum(answer => answer.pause.turn * answer.pause.turn))
-  slope = F64(all.sum(answer => answer.pause.turn * miss(answer))) / squares
+  slope = F64(all.sum(answer => answer.pause.turn * answer.miss())) / squares
   var residues = List<F64>()
   for level in all.chunks(8) {
     for size in [10, 15, 20, 25] {
       twins = level.filter(answer => answer.pause.turn.abs() == size)
-      swung = twins.sum(answer => miss(answer) * answer.pause.turn / size)
+      swung = twins.sum(answer => answer.miss() * answer.pause.turn / size)
       residues.push(F64(swung) - slope * F64(2 * size))
     }
   }

@@ -1,7 +1,7 @@
 // The player's last six parades, and one verdict over those that count.
-import ./fairness { ignores_the_head }
+import ./fairness
 import ./parade { Parade }
-import ./pull { Pull, drag, is_whole_parade }
+import ./pull { Pull, drag, ignores_the_head, is_whole_parade }
 import ./scores { Score, counts, is_listed_once_each, latest_six }
 import ./session { Answer, Session }
 

@@ -1,8 +1,9 @@
 import ./samples { a, b, c, d, flawless, played }
+import ./verdict { Verdict }
 
 fn figures(saved: [Score]) -> Text {
   fit = Record(saved).combined() else return "no verdict"
-  "{fit.found} of {fit.picks()}, {fit.percent()}% ± {fit.margin_percent()}, {fit.verdict().name}"
+  "{fit.found} of {fit.picks()}, {fit.percent()}% ± {fit.margin_percent()}, {Verdict.of(fit).name}"
 }
 
 expect figures([]) == "no verdict"

@@ -10,6 +10,18 @@ pub data Answer { pause: Pause, picked: Int } where pause.level.has_place(picked
 
 pub fn Answer.is_right(self) -> Bool { @picked == @pause.watched }
 
+// How many degrees to the right of the watched spectator the pick was.
+pub fn Answer.miss(self) -> Int {
+  claim (result == 0) == @is_right()
+  claim (result > 0) == (@picked > @pause.watched)
+  claim result == (@picked - @pause.watched) * @pause.level.least_gap
+
+  // The two ends of a crowd are 48° apart.
+  claim -48 <= result <= 48
+
+  @pause.level.bearing(@picked) - @pause.gaze()
+}
+
 pub type Session {
   pub readonly seed: Int,
   pub readonly parade: Parade,

@@ -1,5 +1,6 @@
 // Plots how far each pick missed against how far the head was turned.
-import ../rules/pull { Lean, Pull }
+import ../rules/flag { Lean }
+import ../rules/pull { Pull }
 import ../rules/session { Answer }
 import ./words
 
@@ -14,7 +15,7 @@ fn x_of(turn: Int) -> F64 { F64(turn) / F64(reach) * half_width }
 fn y_of(miss: F64, range: Int) -> F64 { -miss / F64(range) * half_height }
 
 fn range_for(answers: [Answer], fit: Pull) -> Int {
-  widest_miss = answers.map(answer => pull.miss(answer).abs()).max() else 0
+  widest_miss = answers.map(answer => answer.miss().abs()).max() else 0
   widest_band = fit.drift.abs() + (fit.slope().abs() + fit.margin) * F64(reach)
   max(max(widest_miss, widest_band.ceil().to_int_clamped()), 1).ceil_div(12) * 12
 }
@@ -60,9 +61,9 @@ pub view Chart(answers: [Answer], fit: Pull) {
         nudge = F64(Int(answer.pause.level) - 1) * 11.0
         <circle
           id="dot-{round + 1}"
-          class="dot lean-{pull.lean(answer).name}"
+          class="dot lean-{flag.lean(answer).name}"
           cx={x_of(answer.pause.turn) + nudge}
-          cy={y_of(F64(pull.miss(answer)), @range)}
+          cy={y_of(F64(answer.miss()), @range)}
           r="6.5"
         />
       }
@@ -70,7 +71,7 @@ pub view Chart(answers: [Answer], fit: Pull) {
     <figcaption>
       for lean in Lean.all {
         <span class="key-dot lean-{lean.name}">
-          "{lean.title}: {answers.count(answer => pull.lean(answer) == lean)}"
+          "{lean.title}: {answers.count(answer => flag.lean(answer) == lean)}"
         </span>
       }
       <span class="key-fit">"Your pull, and its margin"</span>

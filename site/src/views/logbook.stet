@@ -3,8 +3,8 @@ import fields
 import extra/data_table { column }
 import widgets/dialog
 import ../model/pose { Pose }
+import ../rules/flag
 import ../rules/parade { pause_count }
-import ../rules/pull
 import ../rules/session { Session }
 import ./mayor
 import ./overhead
@@ -20,8 +20,8 @@ fn entries(session: Session) -> List<Entry> {
       number: round + 1,
       mayor: session.parade.head_at(round).mayor.title,
       turn: answer.pause.turn,
-      miss: pull.miss(answer),
-      lean: pull.lean(answer).title,
+      miss: answer.miss(),
+      lean: flag.lean(answer).title,
     }
   })
 }

@@ -3,9 +3,9 @@ import icons { Icon }
 import widgets/dialog
 import ../band
 import ../game
+import ../rules/flag
 import ../rules/levels { Level }
 import ../rules/parade { pause_count }
-import ../rules/pull
 
 pub view Masthead() {
   <header class="masthead">
@@ -54,7 +54,7 @@ view Progress() {
     <div class="flags" aria-hidden="true">
       for round in 0..pause_count {
         if game.session.answers.get(round) is some(answer) {
-          <i class="lean-{pull.lean(answer).name}"></i>
+          <i class="lean-{flag.lean(answer).name}"></i>
         } else {
           <i class.current={round == game.session.round}></i>
         }

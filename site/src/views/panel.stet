@@ -1,8 +1,8 @@
 // The card beside the street, which says what's happening and what to do next.
 import ../game
 import ../model/reach { Reach, widest_turn }
+import ../rules/flag
 import ../rules/parade { pause_count, pauses_per_head }
-import ../rules/pull
 import ../rules/session { Answer }
 import ./overhead
 import ./record { RecordButton }
@@ -67,7 +67,7 @@ view Question() {
 }
 
 view Outcome(answer: Answer) {
-  live lean = pull.lean(answer)
+  live lean = flag.lean(answer)
 
   <h2 class.right={answer.is_right()}>{words.outcome(game.session.round, answer)}</h2>
   <span class="flag lean-{@lean.name}"><i></i>{@lean.title}</span>

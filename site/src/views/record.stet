@@ -1,11 +1,12 @@
 // The player's last six parades, added up.
 import icons { Icon }
 import widgets/dialog
+import ../rules/verdict { Verdict }
 import ../saved
 import ../screens
+import ./figures { Figures }
 import ./record_chart { RecordChart }
 import ./record_list { RecordList }
-import ./verdict
 import ./words
 
 pub view RecordButton() {
@@ -23,8 +24,8 @@ pub view YourRecord() {
     if saved.combined is some(fit) {
       <section class="summary" aria-label="Verdict">
         <p class="eyebrow">"Over {words.parades(fit)}, you found {fit.found} of {fit.picks()}"</p>
-        <h3>{words.headline(fit.verdict())}</h3>
-        <verdict.Figures fit={fit}/>
+        <h3>{words.headline(Verdict.of(fit))}</h3>
+        <Figures fit={fit}/>
       </section>
       <RecordChart record={saved.record} combined={fit}/>
     }

@@ -6,6 +6,7 @@ import widgets/toasts
 import ../rules/pull
 import ../rules/record { Record }
 import ../rules/scores { Score }
+import ../rules/verdict { Verdict }
 import ../saved
 import ../screens
 import ./words
@@ -24,7 +25,7 @@ fn entries(record: Record) -> List<Entry> {
       title,
       found: "{fit.found} of {fit.picks()}",
       pull: words.pull_and_margin(fit),
-      headline: words.headline(fit.verdict()),
+      headline: words.headline(Verdict.of(fit)),
     }
   })
 }

@@ -3,14 +3,15 @@ import ../game
 import ../rules/parade { pause_count }
 import ../rules/pull
 import ../rules/session { Session }
+import ../rules/verdict { Verdict }
 import ../saved
 import ../screens
 import ./chart { Chart }
+import ./figures { Figures }
 import ./gallery { Gallery }
 import ./logbook { Logbook }
 import ./record { RecordButton }
 import ./record_list { NotSaved }
-import ./verdict
 import ./words
 
 pub view OwnResults() {
@@ -38,8 +39,8 @@ view Results(name: Str? = none, session: Session, children: view()) {
           <NotSaved seed={session.seed}/>
         </div>
       </div>
-      <h2 tabindex="-1" autofocus>{words.headline(@fit.verdict())}</h2>
-      <verdict.Figures fit={@fit}/>
+      <h2 tabindex="-1" autofocus>{words.headline(Verdict.of(@fit))}</h2>
+      <Figures fit={@fit}/>
       <p class="aside">
         "In 1824, William Wollaston drew one pair of eyes into two differently turned faces, and "
         "they seemed to look two ways. Your parade played the same trick. Each look came twice, "

@@ -1,9 +1,11 @@
 // The sentences that depend on how the game has gone.
 import ../model/townsfolk { crowd_at }
 import ../rules/fairness
+import ../rules/flag
 import ../rules/heads { Head }
-import ../rules/pull { Pull, Verdict }
+import ../rules/pull { Pull }
 import ../rules/session { Answer, Session }
+import ../rules/verdict { Verdict }
 
 pub fn features(head: Head) -> Text {
   "{head.sockets.title}, {head.pupils.title} and {head.nose.title}"
@@ -21,8 +23,8 @@ pub fn outcome(round: Int, answer: Answer) -> Text {
 
 pub fn explanation(answer: Answer) -> Text {
   nose = "His nose pointed {angle(answer.pause.turn)}"
-  miss = angle(pull.miss(answer))
-  match pull.lean(answer) {
+  miss = angle(answer.miss())
+  match flag.lean(answer) {
     :exact => "{nose}, and it didn’t fool you."
     :toward => "{nose}. Your pick went toward it, {miss} of his gaze."
     :away => "{nose}. Your pick went away from it, {miss} of his gaze."
@@ -53,17 +55,17 @@ pub proof fn nose_proof_is_earned(answers: [Answer]) {
     2 * answers.count(answer => answer.picked == answer.pause.watched) >= answers.size
   spec has_no_lean = fit.percent().abs() <= fit.margin_percent()
   spec is_cleared = has_no_lean and fit.percent().abs() + fit.margin_percent() <= 20
-  claim (headline(fit.verdict()) == "Nose-proof") == (is_cleared and found_half)
+  claim (headline(Verdict.of(fit)) == "Nose-proof") == (is_cleared and found_half)
 
   // Anyone else with no clear lean is told what they lacked.
-  claim (headline(fit.verdict()) == "Not the nose’s fault") == (is_cleared and not found_half)
-  claim (headline(fit.verdict()) == "Too scattered to call") == (has_no_lean and not is_cleared)
+  claim (headline(Verdict.of(fit)) == "Not the nose’s fault") == (is_cleared and not found_half)
+  claim (headline(Verdict.of(fit)) == "Too scattered to call") == (has_no_lean and not is_cleared)
 }
 
 pub proof fn ignoring_the_head_is_never_blamed_on_it(session: Session) {
-  require session.phase == :finished, fairness.ignores_the_head(session.answers)
+  require session.phase == :finished, pull.ignores_the_head(session.answers)
   claim pull.is_whole_parade(session.answers)
-  claim headline(pull.measure(session.answers).verdict())
+  claim headline(Verdict.of(pull.measure(session.answers)))
     == if session.score() >= 12 { "Nose-proof" } else { "Not the nose’s fault" }
 
   fairness.ignoring_the_head_scores_zero(session)
@@ -71,7 +73,7 @@ pub proof fn ignoring_the_head_is_never_blamed_on_it(session: Session) {
 
 pub fn meaning(fit: Pull) -> Text {
   shift = "For every 10° that he turned his head, your pick slid {(F64(fit.percent().abs()) / 10.0).to_fixed(1)}°"
-  match fit.verdict() {
+  match Verdict.of(fit) {
     :led | :tugged => "{shift} the same way."
     :pushed => "{shift} the other way. You may be reading where the pupils sit in their sockets."
     :unmoved => "Your picks showed no clear lean with his nose, or against it."
