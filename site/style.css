@@ -32,9 +32,9 @@ button.big { min-height: 3rem; padding-inline: 2rem; border-radius: 2rem; font-s
 .choices { display: flex; flex-wrap: wrap; gap: 0.6rem }
 .choices button.big { padding-inline: 1.1rem }
 
-.lean-toward { --lean: #e8563f }
-.lean-exact { --lean: #3aa877 }
-.lean-away { --lean: #9a7be0 }
+.flag-toward { --flag: #e8563f }
+.flag-exact { --flag: #3aa877 }
+.flag-away { --flag: #9a7be0 }
 
 /* Forced colors would change a figure's background and its key, but not what's drawn in it. */
 @media (forced-colors: active) {

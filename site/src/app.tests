@@ -4,7 +4,7 @@ import ./helpers/player { march_on, middle, open_parade, pick, wait_for_pause, w
 
 with test_tabs
 
-test "a right pick is cheered and scored" {
+test "a right pick is cheered and counted" {
   tab = open_parade()
   expect tab.count(css(".spectator")) == 5 and tab.count(css(".watched")) == 0
   number = watched_number(tab)
@@ -12,7 +12,7 @@ test "a right pick is cheered and scored" {
   label = tab.attribute(css(".spectator.watched"), "aria-label") else ""
   name = label.strip_prefix("{number}, ") else panic("someone else was watched")
   expect tab.is_visible("Yes, {name}!") and tab.is_visible("Pause 1 of 24 · 1 right")
-  expect tab.count(css(".flags .lean-exact")) == 1
+  expect tab.count(css(".flags .flag-exact")) == 1
 }
 
 test "a wrong pick shows who it was, and can't be changed" {
@@ -92,7 +92,7 @@ test "starting over asks first, even in the middle of a march" {
   tab.click("March on")
   tab.click("Start over")
   tab.click("Keep going")
-  expect tab.count(css(".flags [class*=lean]")) == 1
+  expect tab.count(css(".flags [class*=flag-]")) == 1
   tab.click("Start over")
   tab.click("Leave this parade")
   tab.reload()

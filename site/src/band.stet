@@ -1,4 +1,5 @@
 // The town band, which is silent until the player asks for it.
+
 import browser
 
 // A pitch is a MIDI number, so 60 is middle C, and each step is a semitone.
@@ -6,7 +7,7 @@ type Chord = List<Int>
 
 pub type Tune = march | fanfare | groan
 
-table score(tune: Tune) -> List<Chord> {
+table chords(tune: Tune) -> List<Chord> {
   :march   => [[48, 67], [60, 64], [43, 72], [60, 64], [50, 71], [59, 69], [43, 67], [59, 65], [48, 64]]
   :fanfare => [[67], [72], [72, 76, 79]]
   :groan   => [[55], [54], [53]]
@@ -28,7 +29,7 @@ pub fn play(tune: Tune) {
   if not @is_playing { return }
   if @audio is none and window.supports("AudioContext") { @audio = AudioContext() }
   context = @audio else return
-  for beat, chord in score(tune) {
+  for beat, chord in chords(tune) {
     for pitch in chord {
       toot(context, pitch, context.current_time + F64(beat) * beat_seconds)
     }

@@ -84,8 +84,8 @@ test "each dot has its miss and its color, and nothing runs off the chart" {
   for round, pause in Parade(seed).pauses {
     miss = (habit.pick(pause) - pause.watched) * gap(pause)
     to_nose = pause.turn - (pause.watched * gap(pause) - 24)
-    lean = if miss == 0 { "exact" } else if miss * to_nose > 0 { "toward" } else { "away" }
-    dot = axes.read(tab, "#dot-{round + 1}.lean-{lean}", "cx", "cy")
+    flag = if miss == 0 { "exact" } else if miss * to_nose > 0 { "toward" } else { "away" }
+    dot = axes.read(tab, "#dot-{round + 1}.flag-{flag}", "cx", "cy")
     expect (dot.y - F64(miss)).abs() < 0.01 and dot.y.abs() <= room
   }
 

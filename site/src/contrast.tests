@@ -78,7 +78,7 @@ test "at a replay, the flags show, and the plan's key has the colors of its thre
   play_to(tab, a, 11)
   tab.screenshot("contrast-replay")
   expect flag_colors(tab, "contrast-replay", ".flag i") == [exact]
-  expect flag_colors(tab, "contrast-replay", ".flags [class*=lean]")
+  expect flag_colors(tab, "contrast-replay", ".flags [class*=flag-]")
     == [away, exact, exact, exact, toward, toward, toward, exact, exact, away, exact]
 
   expect key_colors(tab, "contrast-replay") == [(233, 164, 0), nose, (47, 95, 196)]
@@ -143,7 +143,7 @@ fn expect_readable(tab: BrowserTab, picture: Str, within: Str) {
   }
 }
 
-type Screen = welcome | replay | result | flashback | record
+type Screen = welcome | replay | result | replay_dialog | record
 
 test "on every screen with a key, each flag, each word in the figure and each mark can be read" {
   browser_only()
@@ -151,7 +151,11 @@ test "on every screen with a key, each flag, each word in the figure and each ma
   screen = each(Screen.all)
   tab = open_with([b])
   if screen == :replay { play_to(tab, a, 13) } else if screen != :welcome { finish(tab, a) }
-  if screen == :flashback { tab.click("Replay 1") }
+  if screen == :replay_dialog { tab.click("Replay 1") }
   if screen == :record { tab.click("Your record") }
-  expect_readable(tab, "every-{screen.name}", if screen == :flashback { "dialog" } else { "main" })
+  expect_readable(
+    tab,
+    "every-{screen.name}",
+    if screen == :replay_dialog { "dialog" } else { "main" },
+  )
 }

@@ -9,7 +9,7 @@ const pulled = "Pulled with the nose"
 const pushed = "Pushed against it"
 
 test "after each pick, its flag's color and meaning are beside the outcome" {
-  (round, number, lean, meaning) = each(
+  (round, number, name, meaning) = each(
     (0, "1", "away", "Pushed against it"),
     (1, "4", "exact", "Spot on"),
     (4, "4", "toward", "Pulled with the nose"),
@@ -22,13 +22,13 @@ test "after each pick, its flag's color and meaning are beside the outcome" {
 
   // Turning his head by hand doesn't change what the pick was.
   tab.type(css("input"), each("-25", "25"))
-  expect tab.texts(css("h2 + .flag.lean-{lean}")) == [meaning]
-  expect tab.count(css(".flags .lean-{lean}:nth-child({round + 1})")) == 1
+  expect tab.texts(css("h2 + .flag.flag-{name}")) == [meaning]
+  expect tab.count(css(".flags .flag-{name}:nth-child({round + 1})")) == 1
 }
 
 // He watches spectator 2, at 16° left, and his nose points at 3.
 test "a miss is pulled if it's on the nose's side of his gaze, however far it goes" {
-  (number, lean, flag, rest) = each(
+  (number, name, meaning, rest) = each(
     ("3", "toward", pulled, ". Your pick went toward it, 8° right of his gaze."),
     ("7", "toward", pulled, ". Your pick went toward it, 40° right of his gaze."),
     ("1", "away", pushed, ". Your pick went away from it, 8° left of his gaze."),
@@ -38,8 +38,8 @@ test "a miss is pulled if it's on the nose's side of his gaze, however far it go
   tab = open_still_tab()
   skip_into(tab, a, 10)
   tab.press(number)
-  expect tab.texts(css(".news :is(.flag, p)")) == [flag, "His nose pointed 10° left{rest}"]
-  expect tab.count(css(".flag.lean-{lean}, .flags .lean-{lean}:nth-child(11)")) == 2
+  expect tab.texts(css(".news :is(.flag, p)")) == [meaning, "His nose pointed 10° left{rest}"]
+  expect tab.count(css(".flag.flag-{name}, .flags .flag-{name}:nth-child(11)")) == 2
 }
 
 fn figures(tab: BrowserTab) -> List<Text> { tab.texts(css(".summary .eyebrow, .figure > *")) }
@@ -48,7 +48,7 @@ fn expect_key(tab: BrowserTab, toward: Int, exact: Int, away: Int) {
   expect tab.texts(css(".key-dot"))
     == ["{pulled}: {toward}", "Spot on: {exact}", "{pushed}: {away}"]
 
-  expect ["toward", "exact", "away"].map(lean => tab.count(css(".dot.lean-{lean}")))
+  expect ["toward", "exact", "away"].map(name => tab.count(css(".dot.flag-{name}")))
     == [toward, exact, away]
 }
 

@@ -51,7 +51,7 @@ test "every dialog opens at its top in any window, however it was last left" {
   }
 }
 
-test "the result opens with its score and its headline in view, in any window" {
+test "the result opens with the number found and its headline in view, in any window" {
   set_time_limit(120s)
   (width, height) = each(windows)
   tab = open_still_parade(width, height)
@@ -118,15 +118,15 @@ test "the record, and a parade that's opened from it, open at their top in any w
   }
 }
 
-test "an opened parade's name is above its score, and both are in view with the headline" {
+test "an opened parade's name is above the number found, and both are in view with the headline" {
   set_time_limit(120s)
   (width, height) = each(windows)
   tab = open_with([b, a])
   tab.resize(width, height)
   for button in ["Your record", "Open Parade 1"] { tab.click(button) }
-  [name, score, headline] =
+  [name, found, headline] =
     tab.bounding_boxes(css(".summary :is(.name, .eyebrow, h2)")) else panic("a line is missing")
-  expect name.y >= 0.0 and name.y + name.height <= score.y
+  expect name.y >= 0.0 and name.y + name.height <= found.y
   expect headline.y + headline.height <= F64(height)
 }
 
@@ -143,7 +143,7 @@ test "from 320 pixels up, the record never scrolls sideways, and nor does its li
   }
 }
 
-test "Not saved is in view with a result's score and headline, in any window" {
+test "Not saved is in view with the number found and the headline, in any window" {
   set_time_limit(120s)
   (width, height) = each(windows)
   tab = open_with(full_record)

@@ -121,22 +121,22 @@ test "Open shows a parade's result again, and looking changes nothing that's sav
   expect verdict(tab) == over_abc and rows(tab) == [row_c, row_b, row_a]
 }
 
-fn name_and_score(tab: BrowserTab) -> List<Text> { tab.texts(css(".summary :is(.name, .eyebrow)")) }
+fn name_and_found(tab: BrowserTab) -> List<Text> { tab.texts(css(".summary :is(.name, .eyebrow)")) }
 
 test "an opened parade shows its name from the list, and keeps it while it's open" {
   set_time_limit(120s)
   (tab, second) = (open_still_tab(), open_still_tab())
   for score in [a, b] { finish(tab, score) }
-  expect name_and_score(tab) == ["You found 18 of 24"]
+  expect name_and_found(tab) == ["You found 18 of 24"]
   for button in ["Your record", "Open Parade 1"] { tab.click(button) }
-  expect name_and_score(tab) == ["Parade 1", "You found 13 of 24"]
+  expect name_and_found(tab) == ["Parade 1", "You found 13 of 24"]
   for button in ["Back", "Open Parade 2"] { tab.click(button) }
-  expect name_and_score(tab) == ["Parade 2", "You found 18 of 24"]
+  expect name_and_found(tab) == ["Parade 2", "You found 18 of 24"]
 
   for button in ["Your record", "Forget Parade 1", "Forget it"] { second.click(button) }
-  expect name_and_score(tab) == ["Parade 2", "You found 18 of 24"]
+  expect name_and_found(tab) == ["Parade 2", "You found 18 of 24"]
   for button in ["Back", "Open Parade 1"] { tab.click(button) }
-  expect name_and_score(tab) == ["Parade 1", "You found 18 of 24"]
+  expect name_and_found(tab) == ["Parade 1", "You found 18 of 24"]
   for button in ["Back", "Back"] { tab.click(button) }
-  expect name_and_score(tab) == ["You found 18 of 24"]
+  expect name_and_found(tab) == ["You found 18 of 24"]
 }

@@ -1,14 +1,14 @@
 // What one pick is called, which goes by where it was beside his gaze and his nose.
 import ./session { Answer }
 
-pub table Lean | title: Str {
+pub table Flag | title: Str {
   toward       | "Pulled with the nose"
   exact        | "Spot on"
   away         | "Pushed against it"
 }
 
 // Whether a pick missed on the side of his gaze that the nose's line is on, or on the other.
-pub fn lean(answer: Answer) -> Lean {
+pub fn Flag.of(answer: Answer) -> Flag {
   // Left to right, his gaze is between the pick and the nose's line just when it pushed away.
   spec picked = answer.pause.level.bearing(answer.picked)
   spec gaze = answer.pause.gaze()
@@ -30,5 +30,5 @@ pub proof fn following_the_nose_is_never_pushing(answer: Answer) {
     (level.bearing(answer.picked) - nose).abs() <= (level.bearing(place) - nose).abs()
   }
 
-  claim if is_nearest { lean(answer).title != "Pushed against it" }
+  claim if is_nearest { Flag.of(answer).title != "Pushed against it" }
 }

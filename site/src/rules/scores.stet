@@ -4,7 +4,8 @@ import ./parade { Parade, pause_count }
 import ./pull
 import ./session { Session, could_be_played }
 
-// A result from before there was a record has no picks, and nor has one whose picks are unreadable.
+// A score is a parade's result as it's saved. One from before there was a record has no picks, and
+// nor has one whose picks are unreadable.
 pub data Score { seed: Int, percent: Int, picks: List<Int>? = none }
 pub Score is Json
 

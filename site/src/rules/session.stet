@@ -91,7 +91,9 @@ pub fn Session.head(self) -> Head { @parade.head_at(@round) }
 pub fn Session.is_last_round(self) -> Bool { @round == pause_count - 1 }
 pub fn Session.is_complete(self) -> Bool { @answers.size == pause_count }
 pub fn Session.picks(self) -> List<Int> { @answers.map(answer => answer.picked) }
-pub fn Session.score(self) -> Int { @answers.count(answer => answer.is_right()) }
+
+// How many of the picks so far were right.
+pub fn Session.found(self) -> Int { @answers.count(answer => answer.is_right()) }
 
 // This round's answer, once it has been given.
 pub fn Session.answer(self) -> Answer? { @answers.get(@round) }

@@ -30,7 +30,7 @@ test "a parade ends after 24 rounds, with a point for each right pick" (seed: In
     session.move_on()
   }
 
-  expect session.phase == :finished and session.score() == 10
+  expect session.phase == :finished and session.found() == 10
 }
 
 test "a session resumes at its last good pick" {

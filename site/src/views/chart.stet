@@ -1,5 +1,5 @@
 // Plots how far each pick missed against how far the head was turned.
-import ../rules/flag { Lean }
+import ../rules/flag { Flag }
 import ../rules/pull { Pull }
 import ../rules/session { Answer }
 import ./words
@@ -61,7 +61,7 @@ pub view Chart(answers: [Answer], fit: Pull) {
         nudge = F64(Int(answer.pause.level) - 1) * 11.0
         <circle
           id="dot-{round + 1}"
-          class="dot lean-{flag.lean(answer).name}"
+          class="dot flag-{Flag.of(answer).name}"
           cx={x_of(answer.pause.turn) + nudge}
           cy={y_of(F64(answer.miss()), @range)}
           r="6.5"
@@ -69,9 +69,9 @@ pub view Chart(answers: [Answer], fit: Pull) {
       }
     </svg>
     <figcaption>
-      for lean in Lean.all {
-        <span class="key-dot lean-{lean.name}">
-          "{lean.title}: {answers.count(answer => flag.lean(answer) == lean)}"
+      for flag in Flag.all {
+        <span class="key-dot flag-{flag.name}">
+          "{flag.title}: {answers.count(answer => Flag.of(answer) == flag)}"
         </span>
       }
       <span class="key-fit">"Your pull, and its margin"</span>

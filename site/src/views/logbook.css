@@ -7,7 +7,7 @@
 }
 
 /* Its top stays put, so that the buttons don't move when the next pause has more words. */
-.flashback { --above: max(1rem, 50dvh - 17rem); width: 42rem; max-height: calc(100dvh - var(--above) - 1rem); margin-block: var(--above) auto; background: var(--paper); color: var(--ink) }
+.replay-dialog { --above: max(1rem, 50dvh - 17rem); width: 42rem; max-height: calc(100dvh - var(--above) - 1rem); margin-block: var(--above) auto; background: var(--paper); color: var(--ink) }
 .top { display: flex; flex-wrap: wrap; align-items: center; gap: 0.5rem 1.25rem; margin-bottom: 0.6rem }
 .eyebrow { flex: 1 }
 .steps { display: flex; gap: 0.4rem }

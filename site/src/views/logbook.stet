@@ -3,14 +3,14 @@ import fields
 import extra/data_table { column }
 import widgets/dialog
 import ../model/pose { Pose }
-import ../rules/flag
+import ../rules/flag { Flag }
 import ../rules/parade { pause_count }
 import ../rules/session { Session }
 import ./mayor
 import ./overhead
 import ./words
 
-data Entry { number: Int, mayor: Text, turn: Int, miss: Int, lean: Text }
+data Entry { number: Int, mayor: Text, turn: Int, miss: Int, flag: Text }
 Entry is fields.Fields
 
 fn entries(session: Session) -> List<Entry> {
@@ -21,7 +21,7 @@ fn entries(session: Session) -> List<Entry> {
       mayor: session.parade.head_at(round).mayor.title,
       turn: answer.pause.turn,
       miss: answer.miss(),
-      lean: flag.lean(answer).title,
+      flag: Flag.of(answer).title,
     }
   })
 }
@@ -33,7 +33,7 @@ pub view Logbook(session: Session) {
     column("mayor", "Head", cell_class: "wrap"),
     column("turn", "His nose"),
     column("miss", "Your miss"),
-    column("lean", "Result", cell_class: "wrap"),
+    column("flag", "Result", cell_class: "wrap"),
   ]
 
   // The table's one page has room for all the pauses, and its columns fit themselves to the window.
@@ -52,7 +52,7 @@ pub view Logbook(session: Session) {
     }
   </data_table.Table>
   if @replayed is some(round) {
-    <Flashback
+    <ReplayDialog
       session={session}
       round={round}
       on.move={@replayed = value}
@@ -61,11 +61,12 @@ pub view Logbook(session: Session) {
   }
 }
 
-view Flashback(session: Session, round: Int, on.move: Int, on.close) {
+// The replay that opens from a result, which steps from pause to pause.
+view ReplayDialog(session: Session, round: Int, on.move: Int, on.close) {
   live answer = session.answers[round]
   live head = session.parade.head_at(round)
 
-  <dialog.Dialog class="flashback" aria-label="Pause {round + 1}" on.close={on.close()}>
+  <dialog.Dialog class="replay-dialog" aria-label="Pause {round + 1}" on.close={on.close()}>
     // A dialog opens scrolled to the control that has the focus, so that has to be at the top.
     <div class="top" on.keydown.enter={if event.repeat { event.prevent_default() }}>
       <span class="eyebrow" aria-live="polite">"Pause {round + 1} of {pause_count}"</span>
@@ -82,7 +83,12 @@ view Flashback(session: Session, round: Int, on.move: Int, on.close) {
     </div>
     <div class="pictures" key={round}>
       <mayor.Portrait head={@head} pose={Pose.at(@answer.pause)}/>
-      <overhead.Replay round={round} answer={@answer} head={@head} pose={Pose.at(@answer.pause)}/>
+      <overhead.RevealedPlan
+        round={round}
+        answer={@answer}
+        head={@head}
+        pose={Pose.at(@answer.pause)}
+      />
     </div>
   </dialog.Dialog>
 }

@@ -7,7 +7,7 @@ button:is(:hover, [aria-pressed="true"]) { background: #fff2 }
 .progress { width: 27rem; font-size: 0.8rem }
 .progress p { display: flex; justify-content: space-between; gap: 0.5rem }
 .flags { display: flex; gap: 2px; margin-top: 0.2rem; border-top: 2px solid #fff5 }
-i { flex: 1; height: 1.05rem; background: var(--lean, #fff3); clip-path: polygon(0 0, 100% 0, 50% 100%) }
+i { flex: 1; height: 1.05rem; background: var(--flag, #fff3); clip-path: polygon(0 0, 100% 0, 50% 100%) }
 i.current { background: var(--paper) }
 
 @media (forced-colors: active) {

@@ -3,7 +3,7 @@ import icons { Icon }
 import widgets/dialog
 import ../band
 import ../game
-import ../rules/flag
+import ../rules/flag { Flag }
 import ../rules/levels { Level }
 import ../rules/parade { pause_count }
 
@@ -49,12 +49,12 @@ view Progress() {
   <div class="progress">
     <p>
       <span>"Level {Int(@level) + 1} of {Level.all.size}: {@level.title}"</span>
-      <span>"Pause {game.session.round + 1} of {pause_count} · {game.session.score()} right"</span>
+      <span>"Pause {game.session.round + 1} of {pause_count} · {game.session.found()} right"</span>
     </p>
     <div class="flags" aria-hidden="true">
       for round in 0..pause_count {
         if game.session.answers.get(round) is some(answer) {
-          <i class="lean-{flag.lean(answer).name}"></i>
+          <i class="flag-{Flag.of(answer).name}"></i>
         } else {
           <i class.current={round == game.session.round}></i>
         }

@@ -8,7 +8,8 @@ import ../rules/levels { Level }
 import ../rules/session { Answer }
 import ./mayor
 
-pub view Replay(round: Int, answer: Answer, head: Head, pose: Pose) {
+// The plan after a pick, with the sight lines and the pick's line. Both kinds of replay draw it.
+pub view RevealedPlan(round: Int, answer: Answer, head: Head, pose: Pose) {
   live level = answer.pause.level
   live picked = on_curb(F64(@level.bearing(answer.picked)))
   live label = "From above, his sight lines meet at spectator {answer.pause.watched + 1}. You picked {answer.picked + 1}."
@@ -20,7 +21,7 @@ pub view Replay(round: Int, answer: Answer, head: Head, pose: Pose) {
 }
 
 // The plan with the mayor covered up, for while the player is still choosing.
-pub view Mystery(round: Int, level: Level, on.pick: Int) {
+pub view CoveredPlan(round: Int, level: Level, on.pick: Int) {
   <Plan
     round={round}
     level={level}

@@ -3,7 +3,7 @@
 h2 { font-size: 1.6rem; line-height: 1.15 }
 h2.right { color: var(--right) }
 .flag { display: flex; align-items: center; gap: 0.35em; font-size: 0.9rem; font-weight: 700 }
-.flag i { flex: none; width: 1em; height: 1.1em; background: var(--lean); clip-path: polygon(0 0, 100% 0, 50% 100%); forced-color-adjust: none }
+.flag i { flex: none; width: 1em; height: 1.1em; background: var(--flag); clip-path: polygon(0 0, 100% 0, 50% 100%); forced-color-adjust: none }
 ol { display: grid; gap: 0.3rem; margin: 0.3rem 0 0; padding-left: 1.3rem; list-style: decimal }
 li::marker { color: var(--nose-line); font-weight: 800 }
 

@@ -1,7 +1,7 @@
 // The card beside the street, which says what's happening and what to do next.
 import ../game
 import ../model/reach { Reach, widest_turn }
-import ../rules/flag
+import ../rules/flag { Flag }
 import ../rules/parade { pause_count, pauses_per_head }
 import ../rules/session { Answer }
 import ./overhead
@@ -28,9 +28,9 @@ pub view Panel() {
         <RecordButton/>
       </div>
     } else if game.session.answer() is some(answer) {
-      <Review answer={answer}/>
+      <RoundReplay answer={answer}/>
     } else {
-      <overhead.Mystery
+      <overhead.CoveredPlan
         round={game.session.round}
         level={game.session.pause().level}
         on.pick={game.pick(value)}
@@ -67,15 +67,16 @@ view Question() {
 }
 
 view Outcome(answer: Answer) {
-  live lean = flag.lean(answer)
+  live flag = Flag.of(answer)
 
   <h2 class.right={answer.is_right()}>{words.outcome(game.session.round, answer)}</h2>
-  <span class="flag lean-{@lean.name}"><i></i>{@lean.title}</span>
+  <span class="flag flag-{@flag.name}"><i></i>{@flag.title}</span>
   <p>{words.explanation(answer)}</p>
 }
 
-view Review(answer: Answer) {
-  <overhead.Replay
+// The replay that follows a pick, in which the player can turn his head.
+view RoundReplay(answer: Answer) {
+  <overhead.RevealedPlan
     round={game.session.round}
     answer={answer}
     head={game.session.head()}

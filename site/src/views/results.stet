@@ -35,7 +35,7 @@ view Results(name: Str? = none, session: Session, children: view()) {
       <div>
         if name is some(shown) { <p class="name">{shown}</p> }
         <div class="row">
-          <p class="eyebrow">"You found {session.score()} of {pause_count}"</p>
+          <p class="eyebrow">"You found {session.found()} of {pause_count}"</p>
           <NotSaved seed={session.seed}/>
         </div>
       </div>

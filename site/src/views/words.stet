@@ -1,7 +1,7 @@
 // The sentences that depend on how the game has gone.
 import ../model/townsfolk { crowd_at }
 import ../rules/fairness
-import ../rules/flag
+import ../rules/flag { Flag }
 import ../rules/heads { Head }
 import ../rules/pull { Pull }
 import ../rules/session { Answer, Session }
@@ -24,7 +24,7 @@ pub fn outcome(round: Int, answer: Answer) -> Text {
 pub fn explanation(answer: Answer) -> Text {
   nose = "His nose pointed {angle(answer.pause.turn)}"
   miss = angle(answer.miss())
-  match flag.lean(answer) {
+  match Flag.of(answer) {
     :exact => "{nose}, and it didn’t fool you."
     :toward => "{nose}. Your pick went toward it, {miss} of his gaze."
     :away => "{nose}. Your pick went away from it, {miss} of his gaze."
@@ -66,7 +66,7 @@ pub proof fn ignoring_the_head_is_never_blamed_on_it(session: Session) {
   require session.phase == :finished, pull.ignores_the_head(session.answers)
   claim pull.is_whole_parade(session.answers)
   claim headline(Verdict.of(pull.measure(session.answers)))
-    == if session.score() >= 12 { "Nose-proof" } else { "Not the nose’s fault" }
+    == if session.found() >= 12 { "Nose-proof" } else { "Not the nose’s fault" }
 
   fairness.ignoring_the_head_scores_zero(session)
 }
