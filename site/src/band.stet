@@ -1,5 +1,4 @@
 // The town band, which is silent until the player asks for it.
-
 import browser
 
 // A pitch is a MIDI number, so 60 is middle C, and each step is a semitone.

@@ -70,8 +70,8 @@ test "the nose's line misses by as much as the turn, and the player's line has t
   nose = axes.ends(tab, ".all-nose")
   expect nose.all(end => (end.y - end.x).abs() < 0.01) and nose[0].x < -10.0 and nose[1].x > 10.0
 
-  fit = axes.ends(tab, ".fit")
-  percent = (100.0 * (fit[1].y - fit[0].y) / (fit[1].x - fit[0].x)).round().to_int_clamped()
+  ends = axes.ends(tab, ".pull-line")
+  percent = (100.0 * (ends[1].y - ends[0].y) / (ends[1].x - ends[0].x)).round().to_int_clamped()
   expect tab.texts(css(".figure strong")) == ["{percent}%"]
   expect tab.name_of(css(".chart svg")).ends_with("a slope of {percent}%.")
 }
@@ -89,13 +89,15 @@ test "each dot has its miss and its color, and nothing runs off the chart" {
     expect (dot.y - F64(miss)).abs() < 0.01 and dot.y.abs() <= room
   }
 
-  expect (axes.ends(tab, ".fit") + axes.ends(tab, ".all-nose")).all(end => end.y.abs() <= room)
+  expect (axes.ends(tab, ".pull-line") + axes.ends(tab, ".all-nose")).all(
+    end => end.y.abs() <= room
+  )
 
   // The band is a bow tie, which is as wide on each side of the line, and at each end.
   [a, b, c, d] = corners(tab, ".band").map(corner => corner.y / axes.scale.y) else panic("no band")
   expect [a, b, c, d].all(y => y.abs() <= room) and (a + b - c - d).abs() < 0.01
-  fit = axes.ends(tab, ".fit")
-  expect (a + d - 2.0 * fit[0].y).abs() < 0.01 and (b + c - 2.0 * fit[1].y).abs() < 0.01
+  ends = axes.ends(tab, ".pull-line")
+  expect (a + d - 2.0 * ends[0].y).abs() < 0.01 and (b + c - 2.0 * ends[1].y).abs() < 0.01
 }
 
 test "always picking the same end of the crowd reads as 0%, and isn't blamed on the nose" {
@@ -120,8 +122,8 @@ test "the chart puts every dot and the line where its axes say" {
   }
 
   mean = F64(notes.sum(note => note.miss)) / 24.0
-  expect numbers(tab, ".fit", "y1")[0].is_near(-7.0 * (mean - 28.0 * slope_of(notes)), 0.01)
-  expect numbers(tab, ".fit", "y2")[0].is_near(-7.0 * (mean + 28.0 * slope_of(notes)), 0.01)
+  expect numbers(tab, ".pull-line", "y1")[0].is_near(-7.0 * (mean - 28.0 * slope_of(notes)), 0.01)
+  expect numbers(tab, ".pull-line", "y2")[0].is_near(-7.0 * (mean + 28.0 * slope_of(notes)), 0.01)
 
   // A level has one pair of twins for each size of turn.
   var scatter = -8100.0 * slope_of(notes).powi(2)

@@ -89,7 +89,7 @@ test "the result's titles and line stand out, its margin shows, and its key has 
   tab = open_with([b])
   finish(tab, a)
   tab.screenshot("contrast-result")
-  line = spot(tab.bounding_box(css(".fit")), 0.25, 0.75)
+  line = spot(tab.bounding_box(css(".pull-line")), 0.25, 0.75)
   for box in tab.bounding_boxes(css(".chart .title")) + [line] {
     expect mark_in("contrast-result", box).1 >= 4.5
   }

@@ -56,7 +56,7 @@ test "the lines of the replay and the chart are painted, each in its own color" 
   skip_to(tab, Bookmark { seed: 1, picks, has_moved_on: true })
   tab.screenshot("chart")
   expect colors_on(tab, "chart", ".all-nose").any(red => red.r - red.g > 100)
-  expect colors_on(tab, "chart", ".fit").any(ink => max(ink.r, ink.g) < 60)
+  expect colors_on(tab, "chart", ".pull-line").any(ink => max(ink.r, ink.g) < 60)
 }
 
 test "the flag beside the outcome is painted as the one in the masthead is" {

@@ -31,8 +31,8 @@ fn mark(tab: BrowserTab, number: Int) -> List<Int> {
 }
 
 fn band(tab: BrowserTab) -> List<Int> {
-  (top, middle) = (numbers(tab, ".band", "y")[0], numbers(tab, ".fit", "y1")[0])
-  expect numbers(tab, ".fit", "y2") == [middle]
+  (top, middle) = (numbers(tab, ".band", "y")[0], numbers(tab, ".pull-line", "y1")[0])
+  expect numbers(tab, ".pull-line", "y2") == [middle]
   [top + numbers(tab, ".band", "height")[0], middle, top].map(y => percent_at(tab, y))
 }
 
@@ -54,8 +54,8 @@ test "a record with no miss has an axis too" {
 }
 
 fn reach_of(scores: [Score]) -> List<Int> {
-  fit = Record(scores).combined() else panic("nothing counts")
-  [-1, 0, 1].map(side => fit.percent() + side * fit.margin_percent())
+  pull = Record(scores).combined() else panic("nothing counts")
+  [-1, 0, 1].map(side => pull.percent() + side * pull.margin_percent())
 }
 
 test "six of the largest pulls, either way, stay on the chart" {

@@ -10,19 +10,26 @@ pub const sides = [-1.0, 1.0]
 
 // `across`, `up` and `down` are how many degrees the opening reaches round the ball. A `fullness`
 // of 1 makes it an oval, more pinches its corners, and less squares them.
-pub data Fit { radius: F64, spacing: F64, across: F64, up: F64, down: F64, fullness: F64 = 1.0 }
+pub data SocketShape {
+  radius: F64,
+  spacing: F64,
+  across: F64,
+  up: F64,
+  down: F64,
+  fullness: F64 = 1.0,
+}
 
-pub table fit(sockets: Sockets) -> Fit {
-  :bulging  => Fit { radius: 68, spacing: 78, across: 84, up: 62, down: 72 }
-  :hooded   => Fit { radius: 66, spacing: 80, across: 84, up: 22, down: 62, fullness: 0.8 }
-  :almond   => Fit { radius: 66, spacing: 84, across: 88, up: 36, down: 52, fullness: 1.3 }
-  :porthole => Fit { radius: 62, spacing: 88, across: 82, up: 70, down: 76 }
-  :boxed    => Fit { radius: 62, spacing: 86, across: 76, up: 34, down: 48, fullness: 0.4 }
-  :daisy    => Fit { radius: 62, spacing: 90, across: 80, up: 50, down: 66 }
+pub table socket_shape(sockets: Sockets) -> SocketShape {
+  :bulging  => SocketShape { radius: 68, spacing: 78, across: 84, up: 62, down: 72 }
+  :hooded   => SocketShape { radius: 66, spacing: 80, across: 84, up: 22, down: 62, fullness: 0.8 }
+  :almond   => SocketShape { radius: 66, spacing: 84, across: 88, up: 36, down: 52, fullness: 1.3 }
+  :porthole => SocketShape { radius: 62, spacing: 88, across: 82, up: 70, down: 76 }
+  :boxed    => SocketShape { radius: 62, spacing: 86, across: 76, up: 34, down: 48, fullness: 0.4 }
+  :daisy    => SocketShape { radius: 62, spacing: 90, across: 80, up: 50, down: 66 }
 }
 
 // Where an eyeball sits in a head that faces straight ahead.
-pub fn Fit.seat(self, side: F64) -> Vector { xyz(side * @spacing, -62, 160) }
+pub fn SocketShape.seat(self, side: F64) -> Vector { xyz(side * @spacing, -62, 160) }
 
 pub data Eye {
   center: Vector,
@@ -34,7 +41,7 @@ pub data Eye {
 }
 
 pub fn Eye.new(head: Head, pose: Pose, side: F64) -> Eye {
-  socket = fit(head.sockets)
+  socket = socket_shape(head.sockets)
   center = pose.place(socket.seat(side))
   aim = pose.aim_from(center)
   shell = Globe {
@@ -72,7 +79,7 @@ fn Globe.wrap(self, spot: Point) -> Point {
   Camera.front.project(@center + seen * @radius)
 }
 
-fn opening_edge(socket: Fit, angle: F64) -> Point {
+fn opening_edge(socket: SocketShape, angle: F64) -> Point {
   reach = if angle.sin() < 0.0 { -socket.up } else { socket.down }
   Point { x: socket.across * angle.cos(), y: reach * angle.sin().abs().pow(socket.fullness) }
 }

@@ -29,7 +29,7 @@ test "at every pause, each pupil is drawn on its line of sight" {
   for pause in every_pause() {
     for side in sides {
       eye = Eye(head, Pose.at(pause), side)
-      front = Camera.front.project(eye.center + eye.aim * fit(head.sockets).radius)
+      front = Camera.front.project(eye.center + eye.aim * socket_shape(head.sockets).radius)
 
       // A pupil's rim lies a little behind the front of the ball, and so nearer to its center.
       expect (middle(eye.pupil) - front).length() < 2.5
@@ -48,7 +48,7 @@ test "looking at the next spectator moves both pupils by enough to see" {
 
       // That's 4.8 units at the hardest level, on an eyeball that's about 120 across.
       expect to.x - from.x >= 0.8 * F64(pause.level.least_gap)
-      expect to.x - from.x >= 0.035 * 2.0 * fit(head.sockets).radius
+      expect to.x - from.x >= 0.035 * 2.0 * socket_shape(head.sockets).radius
     }
   }
 }

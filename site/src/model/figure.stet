@@ -1,6 +1,6 @@
 // A posed head, flattened into the polygons that the page draws.
 import ../rules/heads { Head }
-import ./eye { Eye, fit, sides }
+import ./eye { Eye, sides, socket_shape }
 import ./outline { Outline, circle }
 import ./parts { Paint, Part }
 import ./pose { Pose }
@@ -34,7 +34,7 @@ pub fn Figure.new(head: Head, pose: Pose) -> Figure {
 
 // The head from above, with its hat and its lids off, so that the eyeballs show.
 pub fn from_above(head: Head, pose: Pose) -> List<Piece> {
-  radius = fit(head.sockets).radius
+  radius = socket_shape(head.sockets).radius
   eyeballs = sides.flat_map(side => {
     eye = Eye(head, pose, side)
     pupil = eye.center + eye.aim * (radius - 12.0)

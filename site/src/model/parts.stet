@@ -1,6 +1,6 @@
 // The solids that a head is glued together from. Each list runs from back to front.
 import ../rules/heads { Mayor, Nose, Sockets }
-import ./eye { fit, sides }
+import ./eye { sides, socket_shape }
 import ./outline { around }
 import ./solid { Solid, ball, corner, disc, egg, plate }
 import ./space { xyz }
@@ -39,7 +39,7 @@ pub fn cheeks_and_mouth() -> List<Part> {
 
 // What surrounds an eyeball.
 pub fn socket(sockets: Sockets, side: F64) -> List<Part> {
-  seat = fit(sockets).seat(side)
+  seat = socket_shape(sockets).seat(side)
   (x, y, z) = (seat.x, seat.y, seat.z)
   match sockets {
     :bulging => []

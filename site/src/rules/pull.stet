@@ -110,9 +110,9 @@ pub proof fn order_makes_no_difference(first: [List<Answer>], second: [List<Answ
   prove first.sum(total_drag) == second.sum(total_drag)
   prove first.sum(total_miss) == second.sum(total_miss)
   prove first.sum(total_found) == second.sum(total_found)
-  if combine(first) returns fit {
-    permutation_sum(first, second, answers => scatter(answers, fit.dragged, first.size))
-    prove total_scatter(first, fit.dragged) == total_scatter(second, fit.dragged)
+  if combine(first) returns pull {
+    permutation_sum(first, second, answers => scatter(answers, pull.dragged, first.size))
+    prove total_scatter(first, pull.dragged) == total_scatter(second, pull.dragged)
   }
 }
 

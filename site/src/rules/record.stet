@@ -1,7 +1,10 @@
 // The player's last six parades, and one verdict over those that count.
 import ./fairness
 import ./parade { Parade }
-import ./pull { Pull, drag, ignores_the_head, is_whole_parade }
+import ./pull {
+  Pull, combine, drag, ignores_the_head, is_whole_parade, measure, order_makes_no_difference,
+  total_drag, total_found,
+}
 import ./scores { Score, counts, is_listed_once_each, latest_six }
 import ./session { Answer, Session }
 
@@ -43,14 +46,14 @@ fn Record.counted(self) -> List<List<Answer>> {
 
 pub fn Record.combined(self) -> Pull? {
   claim (result is none) == (@listed.count(counts) == 0)
-  claim if result is some(fit) {
-    fit.parades == @listed.count(counts)
-      and fit.dragged == @listed.filter(counts).sum(score => pull.total_drag(answers_of(score)))
-      and fit.found == @listed.filter(counts).sum(score => pull.total_found(answers_of(score)))
+  claim if result is some(pull) {
+    pull.parades == @listed.count(counts)
+      and pull.dragged == @listed.filter(counts).sum(score => total_drag(answers_of(score)))
+      and pull.found == @listed.filter(counts).sum(score => total_found(answers_of(score)))
   }
 
   counted = @counted()
-  if counted.is_empty() { none } else { pull.combine(counted) }
+  if counted.is_empty() { none } else { combine(counted) }
 }
 
 // Neither the order of the parades nor a result that isn't counted can change any figure.
@@ -59,14 +62,12 @@ pub proof fn only_the_counted_parades_matter(first: Record, second: Record) {
   claim identical(first.combined(), second.combined())
 
   permutation_map(first.listed.filter(counts), second.listed.filter(counts), answers_of)
-  if not first.counted().is_empty() {
-    pull.order_makes_no_difference(first.counted(), second.counted())
-  }
+  if not first.counted().is_empty() { order_makes_no_difference(first.counted(), second.counted()) }
 }
 
 pub proof fn one_parade_gives_its_own_figures(record: Record, session: Session) {
   require session.is_complete(), record.listed.filter(counts) == [Score.of(session)]
-  claim identical(record.combined(), some(pull.measure(session.answers)))
+  claim identical(record.combined(), some(measure(session.answers)))
 
   fairness.a_complete_session_can_be_measured(session)
   prove identical(answers_of(Score.of(session)), session.answers)
@@ -76,8 +77,8 @@ pub proof fn one_parade_gives_its_own_figures(record: Record, session: Session) 
 // The habit may differ from one parade to the next.
 pub proof fn ignoring_the_head_gives_a_record_of_zero(record: Record) {
   require every score in record.listed { ignores_the_head(answers_of(score)) }
-  claim if record.combined() is some(fit) { fit.percent() == 0 and fit.margin_percent() == 0 }
+  claim if record.combined() is some(pull) { pull.percent() == 0 and pull.margin_percent() == 0 }
 
   prove every answers in record.counted() { ignores_the_head(answers) and answers.sum(drag) == 0 }
-  prove record.counted().sum(pull.total_drag) == 0
+  prove record.counted().sum(total_drag) == 0
 }

@@ -2,8 +2,8 @@ import ./samples { a, b, c, d, flawless, played }
 import ./verdict { Verdict }
 
 fn figures(saved: [Score]) -> Text {
-  fit = Record(saved).combined() else return "no verdict"
-  "{fit.found} of {fit.picks()}, {fit.percent()}% ± {fit.margin_percent()}, {Verdict.of(fit).name}"
+  pull = Record(saved).combined() else return "no verdict"
+  "{pull.found} of {pull.picks()}, {pull.percent()}% ± {pull.margin_percent()}, {Verdict.of(pull).name}"
 }
 
 expect figures([]) == "no verdict"

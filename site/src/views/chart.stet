@@ -14,34 +14,34 @@ fn x_of(turn: Int) -> F64 { F64(turn) / F64(reach) * half_width }
 // `range` is how many degrees of miss the plot has room for on each side.
 fn y_of(miss: F64, range: Int) -> F64 { -miss / F64(range) * half_height }
 
-fn range_for(answers: [Answer], fit: Pull) -> Int {
+fn range_for(answers: [Answer], pull: Pull) -> Int {
   widest_miss = answers.map(answer => answer.miss().abs()).max() else 0
-  widest_band = fit.drift.abs() + (fit.slope().abs() + fit.margin) * F64(reach)
+  widest_band = pull.drift.abs() + (pull.slope().abs() + pull.margin) * F64(reach)
   max(max(widest_miss, widest_band.ceil().to_int_clamped()), 1).ceil_div(12) * 12
 }
 
 // The bow tie of lines whose slopes are within the margin of error.
-fn band(fit: Pull, range: Int) -> Text {
+fn band(pull: Pull, range: Int) -> Text {
   corners = [(-reach, 1.0), (reach, 1.0), (reach, -1.0), (-reach, -1.0)]
   corners
     .map(((turn, sign)) => {
-      "{x_of(turn)},{y_of(fit.miss_at(turn) + sign * fit.margin * F64(turn), range)}"
+      "{x_of(turn)},{y_of(pull.miss_at(turn) + sign * pull.margin * F64(turn), range)}"
     })
     .join(" ")
 }
 
-pub view Chart(answers: [Answer], fit: Pull) {
-  live range = range_for(answers, fit)
+pub view Chart(answers: [Answer], pull: Pull) {
+  live range = range_for(answers, pull)
   live nose_reach = min(reach, @range)
 
   <figure class="chart">
     <svg
       viewBox="-350 -205 615 435"
       role="img"
-      aria-label="Your misses against his head turns. The line through them has a slope of {fit.percent()}%."
+      aria-label="Your misses against his head turns. The line through them has a slope of {pull.percent()}%."
     >
       <Axes range={@range}/>
-      <polygon class="band" points={band(fit, @range)}/>
+      <polygon class="band" points={band(pull, @range)}/>
       <line
         class="all-nose"
         x1={x_of(-@nose_reach)}
@@ -50,11 +50,11 @@ pub view Chart(answers: [Answer], fit: Pull) {
         y2={y_of(F64(@nose_reach), @range)}
       />
       <line
-        class="fit"
+        class="pull-line"
         x1={-half_width}
-        y1={y_of(fit.miss_at(-reach), @range)}
+        y1={y_of(pull.miss_at(-reach), @range)}
         x2={half_width}
-        y2={y_of(fit.miss_at(reach), @range)}
+        y2={y_of(pull.miss_at(reach), @range)}
       />
       for round, answer in answers key round {
         // Each turn comes once in each level, so nudging by level keeps the dots apart.
@@ -74,7 +74,7 @@ pub view Chart(answers: [Answer], fit: Pull) {
           "{flag.title}: {answers.count(answer => Flag.of(answer) == flag)}"
         </span>
       }
-      <span class="key-fit">"Your pull, and its margin"</span>
+      <span class="key-pull">"Your pull, and its margin"</span>
       <span class="key-nose">"Following only the nose"</span>
     </figcaption>
   </figure>

@@ -2,10 +2,10 @@
 import ../rules/pull { Pull }
 import ./words
 
-pub view Figures(fit: Pull) {
+pub view Figures(pull: Pull) {
   <p class="figure">
-    <strong>"{fit.percent()}%"</strong>
-    <span>"nose pull, give or take {fit.margin_percent()}"</span>
+    <strong>"{pull.percent()}%"</strong>
+    <span>"nose pull, give or take {pull.margin_percent()}"</span>
   </p>
-  <p class="meaning">{words.meaning(fit)}</p>
+  <p class="meaning">{words.meaning(pull)}</p>
 }

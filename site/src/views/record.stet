@@ -21,13 +21,15 @@ pub view YourRecord() {
       <h2 tabindex="-1" autofocus>"Your record"</h2>
       <button on.click={screens.show(:game)}><Icon name={icons.arrow_left}/>"Back"</button>
     </header>
-    if saved.combined is some(fit) {
+    if saved.combined is some(pull) {
       <section class="summary" aria-label="Verdict">
-        <p class="eyebrow">"Over {words.parades(fit)}, you found {fit.found} of {fit.picks()}"</p>
-        <h3>{words.headline(Verdict.of(fit))}</h3>
-        <Figures fit={fit}/>
+        <p class="eyebrow">
+          "Over {words.parades(pull)}, you found {pull.found} of {pull.picks()}"
+        </p>
+        <h3>{words.headline(Verdict.of(pull))}</h3>
+        <Figures pull={pull}/>
       </section>
-      <RecordChart record={saved.record} combined={fit}/>
+      <RecordChart record={saved.record} combined={pull}/>
     }
     // This takes the focus when the list goes.
     <section class="parades" tabindex="-1" aria-label="Parades">

@@ -5,7 +5,7 @@ text { fill: #665a6e; font-size: 15px }
 .rule { stroke: #ece2d0 }
 .zero { stroke: #665a6e; stroke-width: 1.5 }
 .band { fill: var(--nose-line); opacity: 0.16 }
-.fit { stroke: var(--nose-line); stroke-width: 2.5 }
+.pull-line { stroke: var(--nose-line); stroke-width: 2.5 }
 .mark line { stroke: var(--ink); stroke-width: 3 }
 .mark circle { fill: var(--ink); stroke: #fffefa; stroke-width: 1.5 }
 
@@ -16,7 +16,7 @@ span::before { content: ""; display: inline-block; margin-right: 0.5rem; vertica
 
 /* The usual red has a contrast of under 4.5 with the band. */
 @media (forced-colors: active) {
-  .fit { stroke: #a53328 }
+  .pull-line { stroke: #a53328 }
   .key-band::before { border-color: #a53328 }
 }
 

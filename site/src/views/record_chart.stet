@@ -1,35 +1,35 @@
 // Plots each counted parade's pull and margin, against zero and a band for the combined ones.
-import ../rules/pull { Pull }
+import ../rules/pull { Pull, measure }
 import ../rules/record { Record }
 import ./words
 
 const plot_width = 520.0
 const plot_height = 240.0
 
-data Mark { key number: Int, fit: Pull }
+data Mark { key number: Int, pull: Pull }
 
 // The oldest comes first.
 fn marks_for(record: Record) -> List<Mark> {
   var marks = List<Mark>()
   for i, score in reverse record.listed {
     session = score.open() else continue
-    marks.push(Mark { number: record.number_at(i), fit: pull.measure(session.answers) })
+    marks.push(Mark { number: record.number_at(i), pull: measure(session.answers) })
   }
 
   marks
 }
 
 // The chart goes by the rounded figures, so that it agrees with the headlines.
-fn least(fit: Pull) -> Int { fit.percent() - fit.margin_percent() }
-fn most(fit: Pull) -> Int { fit.percent() + fit.margin_percent() }
+fn least(pull: Pull) -> Int { pull.percent() - pull.margin_percent() }
+fn most(pull: Pull) -> Int { pull.percent() + pull.margin_percent() }
 
 // The axis has a tick every `step` percent, from tick number `bottom` up to `top`.
 data Axis { step: Int, bottom: Int, top: Int }
 
 // It has room for every margin, and a little on each side of zero.
-fn Axis.new(fits: [Pull]) -> Axis {
+fn Axis.new(pulls: [Pull]) -> Axis {
   var low = -1, high = 1
-  for fit in fits { (low, high) = (min(low, least(fit)), max(high, most(fit))) }
+  for pull in pulls { (low, high) = (min(low, least(pull)), max(high, most(pull))) }
   step = (high - low).ceil_div(50) * 10
   Axis { step, bottom: low.floor_div(step), top: high.ceil_div(step) }
 }
@@ -40,14 +40,14 @@ fn Axis.y_of(self, percent: Int) -> F64 {
 
 pub view RecordChart(record: Record, combined: Pull) {
   live marks = marks_for(record)
-  live axis = Axis(@marks.map(mark => mark.fit) + [combined])
-  live pulls = @marks.map(mark => "{mark.fit.percent()}%").join(", ")
+  live axis = Axis(@marks.map(mark => mark.pull) + [combined])
+  live percents = @marks.map(mark => "{mark.pull.percent()}%").join(", ")
 
   <figure class="history">
     <svg
       viewBox="-72 -42 605 342"
       role="img"
-      aria-label="Your pulls, oldest first: {@pulls}. Together, {words.pull_and_margin(combined)}."
+      aria-label="Your pulls, oldest first: {@percents}. Together, {words.pull_and_margin(combined)}."
     >
       <text class="title" x="-62" y="-22">"Nose pull"</text>
       for tick in @axis.bottom..=@axis.top {
@@ -56,12 +56,12 @@ pub view RecordChart(record: Record, combined: Pull) {
           <text x="-8" y="5" text-anchor="end">"{tick * @axis.step}%"</text>
         </g>
       }
-      <Band fit={combined} axis={@axis}/>
+      <Band pull={combined} axis={@axis}/>
       for i, mark in @marks {
         x = (F64(i) + 0.5) / F64(@marks.size) * plot_width
         <g id="parade-{mark.number}" class="mark" transform="translate({x} 0)">
-          <line y1={@axis.y_of(least(mark.fit))} y2={@axis.y_of(most(mark.fit))}/>
-          <circle cy={@axis.y_of(mark.fit.percent())} r="8"/>
+          <line y1={@axis.y_of(least(mark.pull))} y2={@axis.y_of(most(mark.pull))}/>
+          <circle cy={@axis.y_of(mark.pull.percent())} r="8"/>
           <text y={plot_height + 25.0} text-anchor="middle">"{mark.number}"</text>
         </g>
       }
@@ -76,9 +76,14 @@ pub view RecordChart(record: Record, combined: Pull) {
   </figure>
 }
 
-view Band(fit: Pull, axis: Axis) {
-  live top = axis.y_of(most(fit))
+view Band(pull: Pull, axis: Axis) {
+  live top = axis.y_of(most(pull))
 
-  <rect class="band" y={@top} width={plot_width} height={axis.y_of(least(fit)) - @top}/>
-  <line class="fit" x2={plot_width} y1={axis.y_of(fit.percent())} y2={axis.y_of(fit.percent())}/>
+  <rect class="band" y={@top} width={plot_width} height={axis.y_of(least(pull)) - @top}/>
+  <line
+    class="pull-line"
+    x2={plot_width}
+    y1={axis.y_of(pull.percent())}
+    y2={axis.y_of(pull.percent())}
+  />
 }

@@ -3,7 +3,7 @@ import fields
 import extra/data_table { column }
 import widgets/dialog
 import widgets/toasts
-import ../rules/pull
+import ../rules/pull { measure }
 import ../rules/record { Record }
 import ../rules/scores { Score }
 import ../rules/verdict { Verdict }
@@ -19,13 +19,13 @@ fn entries(record: Record) -> List<Entry> {
     score = record.listed[i]
     title = "Parade {record.number_at(i)}"
     session = score.open() else return Entry { score, title, pull: "{score.percent}%, not counted" }
-    fit = pull.measure(session.answers)
+    pull = measure(session.answers)
     Entry {
       score,
       title,
-      found: "{fit.found} of {fit.picks()}",
-      pull: words.pull_and_margin(fit),
-      headline: words.headline(Verdict.of(fit)),
+      found: "{pull.found} of {pull.picks()}",
+      pull: words.pull_and_margin(pull),
+      headline: words.headline(Verdict.of(pull)),
     }
   })
 }

@@ -1,7 +1,7 @@
 // What the player sees once the parade is over, or when they open one from their record.
 import ../game
 import ../rules/parade { pause_count }
-import ../rules/pull
+import ../rules/pull { measure }
 import ../rules/session { Session }
 import ../rules/verdict { Verdict }
 import ../saved
@@ -28,7 +28,7 @@ pub view OpenedResults(name: Str, session: Session) {
 }
 
 view Results(name: Str? = none, session: Session, children: view()) {
-  live fit = pull.measure(session.answers)
+  live pull = measure(session.answers)
 
   <article class="results">
     <section class="summary" aria-label="Your result">
@@ -39,8 +39,8 @@ view Results(name: Str? = none, session: Session, children: view()) {
           <NotSaved seed={session.seed}/>
         </div>
       </div>
-      <h2 tabindex="-1" autofocus>{words.headline(Verdict.of(@fit))}</h2>
-      <Figures fit={@fit}/>
+      <h2 tabindex="-1" autofocus>{words.headline(Verdict.of(@pull))}</h2>
+      <Figures pull={@pull}/>
       <p class="aside">
         "In 1824, William Wollaston drew one pair of eyes into two differently turned faces, and "
         "they seemed to look two ways. Your parade played the same trick. Each look came twice, "
@@ -51,7 +51,7 @@ view Results(name: Str? = none, session: Session, children: view()) {
       }
       <div class="choices">children()</div>
     </section>
-    <Chart answers={session.answers} fit={@fit}/>
+    <Chart answers={session.answers} pull={@pull}/>
     <section class="more">
       <h3>"Head by head"</h3>
       <Gallery session={session}/>

@@ -3,7 +3,7 @@ import ../model/townsfolk { crowd_at }
 import ../rules/fairness
 import ../rules/flag { Flag }
 import ../rules/heads { Head }
-import ../rules/pull { Pull }
+import ../rules/pull { Pull, ignores_the_head, is_whole_parade, measure }
 import ../rules/session { Answer, Session }
 import ../rules/verdict { Verdict }
 
@@ -31,10 +31,10 @@ pub fn explanation(answer: Answer) -> Text {
   }
 }
 
-pub fn parades(fit: Pull) -> Text { fit.parades.with_noun("parade", "parades") }
+pub fn parades(pull: Pull) -> Text { pull.parades.with_noun("parade", "parades") }
 
-pub fn pull_and_margin(fit: Pull) -> Text {
-  "{fit.percent()}%, give or take {fit.margin_percent()}"
+pub fn pull_and_margin(pull: Pull) -> Text {
+  "{pull.percent()}%, give or take {pull.margin_percent()}"
 }
 
 pub table headline(verdict: Verdict) -> Str {
@@ -48,32 +48,32 @@ pub table headline(verdict: Verdict) -> Str {
 
 // The best headline goes to just those who found at least half, and whose figures clear them.
 pub proof fn nose_proof_is_earned(answers: [Answer]) {
-  require pull.is_whole_parade(answers)
+  require is_whole_parade(answers)
 
-  spec fit = pull.measure(answers)
+  spec pull = measure(answers)
   spec found_half =
     2 * answers.count(answer => answer.picked == answer.pause.watched) >= answers.size
-  spec has_no_lean = fit.percent().abs() <= fit.margin_percent()
-  spec is_cleared = has_no_lean and fit.percent().abs() + fit.margin_percent() <= 20
-  claim (headline(Verdict.of(fit)) == "Nose-proof") == (is_cleared and found_half)
+  spec has_no_lean = pull.percent().abs() <= pull.margin_percent()
+  spec is_cleared = has_no_lean and pull.percent().abs() + pull.margin_percent() <= 20
+  claim (headline(Verdict.of(pull)) == "Nose-proof") == (is_cleared and found_half)
 
   // Anyone else with no clear lean is told what they lacked.
-  claim (headline(Verdict.of(fit)) == "Not the nose’s fault") == (is_cleared and not found_half)
-  claim (headline(Verdict.of(fit)) == "Too scattered to call") == (has_no_lean and not is_cleared)
+  claim (headline(Verdict.of(pull)) == "Not the nose’s fault") == (is_cleared and not found_half)
+  claim (headline(Verdict.of(pull)) == "Too scattered to call") == (has_no_lean and not is_cleared)
 }
 
 pub proof fn ignoring_the_head_is_never_blamed_on_it(session: Session) {
-  require session.phase == :finished, pull.ignores_the_head(session.answers)
-  claim pull.is_whole_parade(session.answers)
-  claim headline(Verdict.of(pull.measure(session.answers)))
+  require session.phase == :finished, ignores_the_head(session.answers)
+  claim is_whole_parade(session.answers)
+  claim headline(Verdict.of(measure(session.answers)))
     == if session.found() >= 12 { "Nose-proof" } else { "Not the nose’s fault" }
 
   fairness.ignoring_the_head_scores_zero(session)
 }
 
-pub fn meaning(fit: Pull) -> Text {
-  shift = "For every 10° that he turned his head, your pick slid {(F64(fit.percent().abs()) / 10.0).to_fixed(1)}°"
-  match Verdict.of(fit) {
+pub fn meaning(pull: Pull) -> Text {
+  shift = "For every 10° that he turned his head, your pick slid {(F64(pull.percent().abs()) / 10.0).to_fixed(1)}°"
+  match Verdict.of(pull) {
     :led | :tugged => "{shift} the same way."
     :pushed => "{shift} the other way. You may be reading where the pupils sit in their sockets."
     :unmoved => "Your picks showed no clear lean with his nose, or against it."

@@ -1,7 +1,7 @@
 fn summary(slope: F64, margin: F64, found: Int = 12) -> Text {
   dragged = (slope * 8100.0).round().to_int_clamped()
-  fit = Pull { parades: 1, dragged, drift: 0.0, margin, found }
-  "{headline(Verdict.of(fit))}: {meaning(fit)}"
+  pull = Pull { parades: 1, dragged, drift: 0.0, margin, found }
+  "{headline(Verdict.of(pull))}: {meaning(pull)}"
 }
 
 test "each kind of result has its own headline and sentence" {
