@@ -4,7 +4,11 @@
 
 :root {
   --ink: #2c2138;
+  --faint-ink: #665a6e;
   --paper: #fff8e9;
+  --paper-edge: #e7d9c0;
+  --plot-paper: #fffefa;
+  --dark-red: #a53328;
   --sight: #ffc629;
   --pick: #2f5fc4;
   --nose-line: #d8402f;
@@ -27,7 +31,7 @@ main { max-width: 92rem; margin-inline: auto; padding: 0 1rem 1rem; background: 
   background: var(--paper);
 }
 
-.eyebrow { color: #a53328; font-size: 0.75rem; font-weight: 700; letter-spacing: 0.06em; text-transform: uppercase }
+.eyebrow { color: var(--dark-red); font-size: 0.75rem; font-weight: 700; letter-spacing: 0.06em; text-transform: uppercase }
 button.big { min-height: 3rem; padding-inline: 2rem; border-radius: 2rem; font-size: 1.1rem; font-weight: 700 }
 .choices { display: flex; flex-wrap: wrap; gap: 0.6rem }
 .choices button.big { padding-inline: 1.1rem }

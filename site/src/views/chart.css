@@ -1,13 +1,13 @@
-.chart { padding: 1rem; border-radius: 0.75rem; background: #fffefa; box-shadow: 0 0 0 1px #e7d9c0 }
+.chart { padding: 1rem; border-radius: 0.75rem; background: var(--plot-paper); box-shadow: 0 0 0 1px var(--paper-edge) }
 svg { display: block; width: 100%; max-height: 26rem }
-text { fill: #665a6e; font-size: 14px }
+text { fill: var(--faint-ink); font-size: 14px }
 .title { fill: var(--ink); font-weight: 700 }
 .rule { stroke: #ece2d0 }
 .zero { stroke: #a79bad }
 .band { fill: var(--ink); opacity: 0.09 }
 .pull-line { stroke: var(--ink); stroke-width: 3.5; stroke-linecap: round }
 .all-nose { stroke: var(--nose-line); stroke-width: 1.5; stroke-dasharray: 7 6 }
-.dot { fill: var(--flag); stroke: #fffefa; stroke-width: 1.5 }
+.dot { fill: var(--flag); stroke: var(--plot-paper); stroke-width: 1.5 }
 
 figcaption { display: flex; flex-wrap: wrap; justify-content: center; gap: 0.2rem 1.1rem; max-width: 32rem; margin: 0.5rem auto 0; color: inherit; font-size: 0.85rem }
 span::before { content: ""; display: inline-block; width: 1.2rem; margin-right: 0.35rem; vertical-align: middle }

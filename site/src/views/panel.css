@@ -14,7 +14,7 @@ button { flex: none }
 label { grid-template-columns: minmax(0, 1fr) auto; align-items: center; gap: 0.2rem 0.25rem; margin: 0; font-size: 0.9rem }
 .prompt, .note { grid-area: 1 / 1 / 2 / 3 }
 .prompt:has(+ .note .limit) { opacity: 0 }
-.note { align-self: start; color: #a53328 }
+.note { align-self: start; color: var(--dark-red) }
 input { grid-area: 2 / 1; min-width: 0 }
 .reading { grid-area: 2 / 2; width: 8.5ch; font-weight: 700; line-height: 1; text-align: end }
 

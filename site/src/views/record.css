@@ -4,7 +4,7 @@ h2 { font-size: 1.6rem; outline: none; scroll-margin-top: 10rem }
 h3 { font-size: 1.4rem }
 .summary { display: grid; gap: 0.9rem; align-content: center }
 .summary h3 { font-size: 2.3rem; line-height: 1.1 }
-.parades { display: grid; grid-column: 1 / -1; grid-template-columns: minmax(0, 1fr); gap: 0.75rem; padding-top: 1.25rem; border-top: 1px solid #e7d9c0; outline: none }
+.parades { display: grid; grid-column: 1 / -1; grid-template-columns: minmax(0, 1fr); gap: 0.75rem; padding-top: 1.25rem; border-top: 1px solid var(--paper-edge); outline: none }
 .parades > button { justify-self: end }
 
 @media (width < 56rem) {

@@ -1,13 +1,13 @@
-.history { padding: 1rem; border-radius: 0.75rem; background: #fffefa; box-shadow: 0 0 0 1px #e7d9c0 }
+.history { padding: 1rem; border-radius: 0.75rem; background: var(--plot-paper); box-shadow: 0 0 0 1px var(--paper-edge) }
 svg { display: block; width: 100%; max-height: 20rem }
-text { fill: #665a6e; font-size: 15px }
+text { fill: var(--faint-ink); font-size: 15px }
 .title { fill: var(--ink); font-weight: 700 }
 .rule { stroke: #ece2d0 }
-.zero { stroke: #665a6e; stroke-width: 1.5 }
+.zero { stroke: var(--faint-ink); stroke-width: 1.5 }
 .band { fill: var(--nose-line); opacity: 0.16 }
 .pull-line { stroke: var(--nose-line); stroke-width: 2.5 }
 .mark line { stroke: var(--ink); stroke-width: 3 }
-.mark circle { fill: var(--ink); stroke: #fffefa; stroke-width: 1.5 }
+.mark circle { fill: var(--ink); stroke: var(--plot-paper); stroke-width: 1.5 }
 
 figcaption { display: flex; flex-wrap: wrap; justify-content: center; gap: 0.2rem 1.1rem; margin-top: 0.5rem; color: inherit; font-size: 0.85rem }
 span::before { content: ""; display: inline-block; margin-right: 0.5rem; vertical-align: middle }
@@ -16,8 +16,8 @@ span::before { content: ""; display: inline-block; margin-right: 0.5rem; vertica
 
 /* The usual red has a contrast of under 4.5 with the band. */
 @media (forced-colors: active) {
-  .pull-line { stroke: #a53328 }
-  .key-band::before { border-color: #a53328 }
+  .pull-line { stroke: var(--dark-red) }
+  .key-band::before { border-color: var(--dark-red) }
 }
 
 @media (width < 36rem) {

@@ -2,8 +2,8 @@
 .summary { display: grid; gap: 0.9rem; align-content: center }
 .name { font: 700 1.4rem / 1.2 var(--font-heading) }
 h2 { font-size: 2.3rem; line-height: 1.1; outline: none; scroll-margin-top: 10rem }
-.aside { color: #665a6e; font-size: 0.9rem }
-.more { display: grid; grid-column: 1 / -1; grid-template-columns: minmax(0, 1fr); gap: 0.75rem; padding-top: 1.25rem; border-top: 1px solid #e7d9c0 }
+.aside { color: var(--faint-ink); font-size: 0.9rem }
+.more { display: grid; grid-column: 1 / -1; grid-template-columns: minmax(0, 1fr); gap: 0.75rem; padding-top: 1.25rem; border-top: 1px solid var(--paper-edge) }
 h3 { font-size: 1.4rem }
 
 @media (width < 56rem) {
