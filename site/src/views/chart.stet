@@ -34,7 +34,7 @@ pub view Chart(answers: [Answer], pull: Pull) {
   live range = range_for(answers, pull)
   live nose_reach = min(reach, @range)
 
-  <figure class="chart">
+  <figure class="plot chart">
     <svg
       viewBox="-350 -205 615 435"
       role="img"

@@ -26,8 +26,7 @@ line { stroke-width: 8 }
 .nose-line { stroke: var(--nose-line); stroke-dasharray: 26 18 }
 .sight-line { stroke: #e9a400; stroke-width: 13; stroke-dasharray: 1 }
 
-figcaption { display: flex; flex-wrap: wrap; justify-content: center; gap: 0 0.75rem; margin: 0; color: inherit; font-size: 0.8rem }
-span::before { content: ""; display: inline-block; width: 1.2rem; margin-right: 0.35rem; vertical-align: middle }
+figcaption { gap: 0 0.75rem; margin: 0; font-size: 0.8rem }
 .key-sight::before { border-top: 4px solid #e9a400 }
 .key-nose::before { border-top: 3px dashed var(--nose-line) }
 .key-pick::before { border-top: 3px solid var(--pick) }

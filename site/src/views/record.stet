@@ -16,7 +16,7 @@ pub view RecordButton() {
 }
 
 pub view YourRecord() {
-  <article class="record">
+  <article class="report record">
     <header>
       <h2 tabindex="-1" autofocus>"Your record"</h2>
       <button on.click={screens.show(:game)}><Icon name={icons.arrow_left}/>"Back"</button>
@@ -26,13 +26,13 @@ pub view YourRecord() {
         <p class="eyebrow">
           "Over {words.parades(pull)}, you found {pull.found} of {pull.picks()}"
         </p>
-        <h3>{words.headline(Verdict.of(pull))}</h3>
+        <h3 class="headline">{words.headline(Verdict.of(pull))}</h3>
         <Figures pull={pull}/>
       </section>
       <RecordChart record={saved.record} combined={pull}/>
     }
     // This takes the focus when the list goes.
-    <section class="parades" tabindex="-1" aria-label="Parades">
+    <section class="more parades" tabindex="-1" aria-label="Parades">
       if saved.record.listed.is_empty() {
         <h3>"No parades yet"</h3>
         <p>"Each one that you finish is added here, and the last six make one verdict."</p>

@@ -43,7 +43,7 @@ pub view RecordChart(record: Record, combined: Pull) {
   live axis = Axis(@marks.map(mark => mark.pull) + [combined])
   live percents = @marks.map(mark => "{mark.pull.percent()}%").join(", ")
 
-  <figure class="history">
+  <figure class="plot history">
     <svg
       viewBox="-72 -42 605 342"
       role="img"
@@ -70,7 +70,7 @@ pub view RecordChart(record: Record, combined: Pull) {
       </text>
     </svg>
     <figcaption>
-      <span class="key-mark">"One parade’s pull and margin"</span>
+      <span class="key-dot">"One parade’s pull and margin"</span>
       <span class="key-band">"All of them together"</span>
     </figcaption>
   </figure>

@@ -30,7 +30,7 @@ pub view OpenedResults(name: Str, session: Session) {
 view Results(name: Str? = none, session: Session, children: view()) {
   live pull = measure(session.answers)
 
-  <article class="results">
+  <article class="report">
     <section class="summary" aria-label="Your result">
       <div>
         if name is some(shown) { <p class="name">{shown}</p> }
@@ -39,7 +39,7 @@ view Results(name: Str? = none, session: Session, children: view()) {
           <NotSaved seed={session.seed}/>
         </div>
       </div>
-      <h2 tabindex="-1" autofocus>{words.headline(Verdict.of(@pull))}</h2>
+      <h2 class="headline" tabindex="-1" autofocus>{words.headline(Verdict.of(@pull))}</h2>
       <Figures pull={@pull}/>
       <p class="aside">
         "In 1824, William Wollaston drew one pair of eyes into two differently turned faces, and "
