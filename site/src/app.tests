@@ -4,6 +4,22 @@ import ./helpers/player { march_on, middle, open_parade, pick, wait_for_pause, w
 
 with test_tabs
 
+test "the round in README.md goes as it says" {
+  tab = open_tab("/")
+  tab.set_frame_rate(2)
+  tab.store(:session, "parade", `{"seed":5,"picks":[]}`)
+  tab.reload()
+  tab.click("Start the parade")
+  wait_for_pause(tab)
+  tab.press("1")
+  expect tab.texts(css(".spectator.watched")) == ["2"]
+  expect tab.texts(css(".news > *")) == [
+    "It was the pirate.",
+    "Pushed against it",
+    "His nose pointed 10° right. Your pick went away from it, 12° left of his gaze.",
+  ]
+}
+
 test "a right pick is cheered and counted" {
   tab = open_parade()
   expect tab.count(css(".spectator")) == 5 and tab.count(css(".watched")) == 0
