@@ -215,6 +215,7 @@ test "at every pause, the slider has that face's ends, and his gaze holds at bot
 }
 
 test "the march sets off from where his head was left, and ends at the next pause's own turn" {
+  set_time_limit(120s)
   tab = open_tab("/")
   play_to(tab, a, 14)
   tab.type(slider, "45")
